@@ -1,0 +1,20 @@
+# Notes
+
+## Open questions about the spec
+- **Should a function that falls be inverted?** The spec inverts "those that only rise", but its one
+  reason to refuse is that two inputs share an output. We refuse for that reason alone, so a
+  function that falls, or jumps down, is inverted too if no output repeats.
+- **What does an inverse give for an output that a jump skipped?** Nothing. Any answer would be an
+  input that doesn't give that output. So a function may have gaps, where it has no value.
+- **What are the sum, minimum and maximum where only one function has a value?** They have none
+  there, and a comparison leaves those inputs out. A missing price is neither free nor infinite.
+
+## Rules that must always hold
+1. No number is ever rounded, and none is too large.
+2. A function gives the values that I described, and each jump belongs to the side that I said.
+3. Functions that agree everywhere have identical pieces.
+4. A sum, minimum or maximum is, at every input, the sum, minimum or maximum of the two values.
+5. A composition gives exactly the value of applying its two functions in turn, even at jumps.
+6. An inverse takes each output back to its input. It's refused exactly when two inputs share an
+   output, and then I'm shown a stretch where they do.
+7. The stretches where one function is lower than another hold every input where it is, and no other.
