@@ -1,0 +1,170 @@
+// Exact fractions of any size.
+
+must only panic explicitly
+
+import big { Integer, Nat }
+import ./rational { Rational }
+
+// A fraction in lowest terms, so `==` compares values. Its arithmetic never rounds or overflows.
+pub type Fraction { top: Integer, bottom: Integer }
+  claim rational.is_lowest(@top.value(), @bottom.value())
+
+Fraction is Equal
+
+// The number that this stands for, for use in claims.
+pub spec fn Fraction.value(self) -> Rational {
+  opaque
+
+  claim result.top == @top.value() and result.bottom == @bottom.value()
+
+  proof rational.of_lowest(@top.value(), @bottom.value())
+
+  rational.of(@top.value(), @bottom.value())
+}
+
+// Two fractions are `==` exactly when they're the same number.
+pub proof fn Fraction.equals_by_value(self, other: Fraction) {
+  claim (self == other) == (@value() == other.value())
+
+  @top.equals_by_value(other.top)
+  @bottom.equals_by_value(other.bottom)
+}
+
+// Makes a fraction such as `Fraction(-2, 3)`, or a whole number such as `Fraction(5)`.
+pub fn Fraction.new(numerator: Int, denominator: Int = 1) -> Fraction {
+  require denominator != 0
+  claim result.value().top * denominator == numerator * result.value().bottom
+  claim if denominator == 1 { result.value() == rational.whole(numerator) }
+
+  made = Fraction.of(Integer.from_int(numerator), Integer.from_int(denominator))
+    else panic("the denominator isn't 0")
+  proof if denominator == 1 {
+    rational.lowest_terms_are_unique(made.value(), rational.whole(numerator))
+  }
+
+  made
+}
+
+// Returns numerator / denominator, or none if the denominator is 0.
+pub fn Fraction.of(numerator: Integer, denominator: Integer) -> Fraction? {
+  claim (result is none) == (denominator.value() == 0)
+  claim if result is some(made) {
+    made.value().top * denominator.value() == numerator.value() * made.value().bottom
+  }
+
+  if denominator.is_zero() { return none }
+  if denominator.negative { return reduced(numerator.neg(), denominator.neg()) }
+  reduced(numerator, denominator)
+}
+
+// The numerator in lowest terms, which has the fraction's sign.
+pub fn Fraction.numerator(self) -> Integer {
+  claim result.value() == @value().top
+
+  @top
+}
+
+// The denominator in lowest terms, which is always positive.
+pub fn Fraction.denominator(self) -> Integer {
+  claim result.value() == @value().bottom
+
+  @bottom
+}
+
+pub fn Fraction.add(self, other: Fraction) -> Fraction {
+  claim result.value() == @value().plus(other.value())
+
+  reduced(@top.mul(other.bottom).add(other.top.mul(@bottom)), @bottom.mul(other.bottom))
+}
+
+pub fn Fraction.neg(self) -> Fraction {
+  claim result.value() == @value().negated()
+
+  Fraction { top: @top.neg(), bottom: @bottom }
+}
+
+pub fn Fraction.sub(self, other: Fraction) -> Fraction {
+  claim result.value() == @value().minus(other.value())
+
+  @add(other.neg())
+}
+
+pub fn Fraction.mul(self, other: Fraction) -> Fraction {
+  claim result.value() == @value().times(other.value())
+
+  reduced(@top.mul(other.top), @bottom.mul(other.bottom))
+}
+
+// Returns the quotient, or none if the divisor is 0.
+pub fn Fraction.div(self, divisor: Fraction) -> Fraction? {
+  claim (result is none) == (divisor.value() == rational.whole(0))
+  claim if result is some(quotient) { quotient.value().times(divisor.value()) == @value() }
+
+  quotient = try Fraction.of(@top.mul(divisor.bottom), @bottom.mul(divisor.top))
+  spec (q, d) = (quotient.value(), divisor.value())
+  proof rational.of_equal(q.top * d.top, q.bottom * d.bottom, @top.value(), @bottom.value())
+  proof rational.of_parts(@value())
+  quotient
+}
+
+// Returns -1, 0 or 1, as this is less than, equal to or greater than the other.
+pub fn Fraction.compare(self, other: Fraction) -> Int {
+  claim -1 <= result <= 1
+  claim (result < 0) == @value().is_less(other.value())
+  claim (result == 0) == (@value() == other.value())
+  claim (result > 0) == other.value().is_less(@value())
+
+  order = @top.mul(other.bottom).compare(other.top.mul(@bottom))
+  proof if order == 0 { rational.lowest_terms_are_unique(@value(), other.value()) }
+  order
+}
+
+// Returns -1 if this is negative, 0 if it's 0, and 1 if it's positive.
+pub fn Fraction.sign(self) -> Int {
+  claim -1 <= result <= 1
+  claim (result < 0) == @value().is_less(rational.whole(0))
+  claim (result == 0) == (@value() == rational.whole(0))
+  claim (result > 0) == rational.whole(0).is_less(@value())
+
+  @top.sign()
+}
+
+// Returns the nearest F64, as for drawing a graph, or none if that would be infinite.
+pub fn Fraction.to_float(self) -> F64? { @top.divide_to_float(@bottom) }
+
+fn reduced(top: Integer, bottom: Integer) -> Fraction {
+  proved require bottom.value() > 0
+  claim result.value() == rational.of(top.value(), bottom.value())
+
+  common = common_divisor(top.magnitude, bottom.magnitude)
+  proof { unfold rational.of(top.value(), bottom.value()) }
+  Fraction { top: divided(top, common), bottom: divided(bottom, common) }
+}
+
+fn divided(number: Integer, divisor: Nat) -> Integer {
+  proved require divisor.value() > 0
+  claim result.value()
+    == if number.negative {
+      -(number.magnitude.value() / divisor.value())
+    } else {
+      number.magnitude.value() / divisor.value()
+    }
+
+  division = number.magnitude.div_rem(divisor) else panic("a common divisor is never 0")
+  Integer.from_sign_and_magnitude(number.negative, division.quotient)
+}
+
+// This is Euclid's algorithm. `Nat.gcd` has no claims, and `==` depends on the answer.
+fn common_divisor(first: Nat, second: Nat) -> Nat {
+  claim result.value() == rational.gcd(first.value(), second.value())
+
+  var a = copy first, b = copy second
+  while a.div_rem(b) is some(division) {
+    invariant rational.gcd(a.value(), b.value()) == rational.gcd(first.value(), second.value())
+    decreases b.value()
+
+    (a, b) = (b, division.remainder)
+  }
+
+  a
+}
