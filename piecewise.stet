@@ -3,8 +3,10 @@
 pub module
 
 import ./src/fraction
+import ./src/line
 import ./src/rational
 
 pub type Rational = rational.Rational
 
 pub type Fraction = fraction.Fraction
+pub type Line = line.Line

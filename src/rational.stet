@@ -130,3 +130,15 @@ pub proof fn of_lowest(top: Int, bottom: Int) {
 
   of_parts(Rational { top, bottom })
 }
+
+proof fn order_is_total(a: Rational, b: Rational) {
+  about a.is_less(b)
+  claim a.is_less(b) == (a != b and not b.is_less(a))
+
+  if a.top * b.bottom == b.top * a.bottom { lowest_terms_are_unique(a, b) }
+}
+
+proof fn order_is_transitive(a: Rational, b: Rational, c: Rational) {
+  about a.is_less(b), b.is_less(c)
+  claim if a.is_less(b) and b.is_less(c) { a.is_less(c) }
+}

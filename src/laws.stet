@@ -1,0 +1,107 @@
+// The laws of arithmetic and order for rational numbers. Nothing here is ever compiled.
+
+import ./rational { Rational, of, of_equal, of_parts, of_plus, of_times, whole }
+
+pub proof fn plus_commutes(a: Rational, b: Rational) { claim a.plus(b) == b.plus(a) }
+
+pub proof fn times_commutes(a: Rational, b: Rational) { claim a.times(b) == b.times(a) }
+
+pub proof fn identities(a: Rational) {
+  claim a.plus(whole(0)) == a and whole(0).plus(a) == a and a.minus(a) == whole(0)
+  claim whole(1).times(a) == a and whole(0).times(a) == whole(0)
+  claim whole(-1).times(a) == a.negated()
+
+  of_parts(a)
+  of_parts(a.negated())
+  of_parts(whole(0))
+  of_equal(0, a.bottom, 0, 1)
+  of_equal(0, a.bottom * a.bottom, 0, 1)
+}
+
+pub proof fn plus_associates(a: Rational, b: Rational, c: Rational) {
+  claim a.plus(b).plus(c) == a.plus(b.plus(c))
+
+  of_parts(a)
+  of_parts(c)
+  of_plus(a.top * b.bottom + b.top * a.bottom, a.bottom * b.bottom, c.top, c.bottom)
+  of_plus(a.top, a.bottom, b.top * c.bottom + c.top * b.bottom, b.bottom * c.bottom)
+}
+
+pub proof fn times_associates(a: Rational, b: Rational, c: Rational) {
+  claim a.times(b).times(c) == a.times(b.times(c))
+
+  of_parts(a)
+  of_parts(c)
+  of_times(a.top * b.top, a.bottom * b.bottom, c.top, c.bottom)
+  of_times(a.top, a.bottom, b.top * c.top, b.bottom * c.bottom)
+}
+
+pub proof fn times_distributes(a: Rational, b: Rational, c: Rational) {
+  claim a.times(b.plus(c)) == a.times(b).plus(a.times(c))
+
+  (top, bottom) = (b.top * c.bottom + c.top * b.bottom, b.bottom * c.bottom)
+  of_parts(a)
+  of_times(a.top, a.bottom, top, bottom)
+  of_plus(a.top * b.top, a.bottom * b.bottom, a.top * c.top, a.bottom * c.bottom)
+  of_equal(a.top * top, a.bottom * bottom, a.top * top * a.bottom, a.bottom * bottom * a.bottom)
+}
+
+pub proof fn subtracting_undoes_adding(a: Rational, b: Rational) {
+  claim a.plus(b).minus(b) == a and a.minus(b).plus(b) == a
+
+  plus_associates(a, b, b.negated())
+  plus_associates(a, b.negated(), b)
+  plus_commutes(b, b.negated())
+  identities(a)
+  identities(b)
+}
+
+// Adding a number to both sides keeps their order.
+pub proof fn plus_keeps_order(a: Rational, b: Rational, c: Rational) {
+  claim a.plus(c).is_less(b.plus(c)) == a.is_less(b)
+
+  of_order(
+    a.top * c.bottom + c.top * a.bottom,
+    a.bottom * c.bottom,
+    b.top * c.bottom + c.top * b.bottom,
+    b.bottom * c.bottom,
+  )
+  scaling_keeps_order(a.top * b.bottom, b.top * a.bottom, c.bottom * c.bottom)
+}
+
+// Multiplying both sides by a positive number keeps their order, and a negative one reverses it.
+pub proof fn times_and_order(factor: Rational, a: Rational, b: Rational) {
+  claim if whole(0).is_less(factor) { factor.times(a).is_less(factor.times(b)) == a.is_less(b) }
+  claim if factor.is_less(whole(0)) { factor.times(a).is_less(factor.times(b)) == b.is_less(a) }
+
+  of_order(
+    factor.top * a.top,
+    factor.bottom * a.bottom,
+    factor.top * b.top,
+    factor.bottom * b.bottom,
+  )
+  scaling_keeps_order(
+    a.top * b.bottom,
+    b.top * a.bottom,
+    max(factor.top, -factor.top) * factor.bottom,
+  )
+}
+
+proof fn of_order(a: Int, b: Int, c: Int, d: Int) {
+  require b > 0, d > 0
+  claim of(a, b).is_less(of(c, d)) == (a * d < c * b)
+
+  (x, y) = (of(a, b), of(c, d))
+  scaling_keeps_order(x.top * y.bottom, y.top * x.bottom, b * d)
+  scaling_keeps_order(a * d, c * b, x.bottom * y.bottom)
+}
+
+pub proof fn plus_regroups(a: Rational, b: Rational, c: Rational, d: Rational) {
+  claim a.plus(b).plus(c.plus(d)) == a.plus(c).plus(b.plus(d))
+
+  plus_associates(a, b, c.plus(d))
+  plus_associates(b, c, d)
+  plus_commutes(b, c)
+  plus_associates(c, b, d)
+  plus_associates(a, c, b.plus(d))
+}

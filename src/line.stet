@@ -1,0 +1,135 @@
+// Straight lines, which give each piece of a function its values.
+
+must only panic explicitly
+
+import ./fraction { Fraction }
+import ./laws
+import ./rational { Rational, whole }
+
+// The line that takes x to slope * x + intercept.
+pub data Line { slope: Fraction, intercept: Fraction }
+
+// What the line gives for x, for use in claims.
+pub spec fn Line.value_at(self, x: Rational) -> Rational {
+  opaque
+
+  @slope.value().times(x).plus(@intercept.value())
+}
+
+pub spec fn Line.is_flat(self) -> Bool { @slope.value() == whole(0) }
+
+pub spec fn Line.rises(self) -> Bool { whole(0).is_less(@slope.value()) }
+
+// The line that gives the same value for every input.
+pub fn Line.flat(value: Fraction) -> Line {
+  claim result.is_flat() and result.intercept == value
+  claim every x: Rational { result.value_at(x) == value.value() }
+
+  line = Line { slope: Fraction(0), intercept: value }
+  prove every x: Rational { line.value_at(x) == value.value() } by { line.flat_value(x) }
+  line
+}
+
+// The line with this slope that gives y for x.
+pub fn Line.through(x: Fraction, y: Fraction, slope: Fraction) -> Line {
+  claim result.slope == slope and result.value_at(x.value()) == y.value()
+
+  rise = slope.mul(x)
+  proof laws.subtracting_undoes_adding(y.value(), rise.value())
+  proof laws.plus_commutes(rise.value(), y.value().minus(rise.value()))
+  Line { slope, intercept: y.sub(rise) }
+}
+
+pub fn Line.at(self, x: Fraction) -> Fraction {
+  claim result.value() == @value_at(x.value())
+
+  @slope.mul(x).add(@intercept)
+}
+
+pub fn Line.add(self, other: Line) -> Line {
+  claim every x: Rational { result.value_at(x) == @value_at(x).plus(other.value_at(x)) }
+
+  sum = Line { slope: @slope.add(other.slope), intercept: @intercept.add(other.intercept) }
+  prove every x: Rational { sum.value_at(x) == @value_at(x).plus(other.value_at(x)) } by {
+    (a, b) = (@slope.value(), @intercept.value())
+    (c, d) = (other.slope.value(), other.intercept.value())
+    laws.times_commutes(x, a)
+    laws.times_commutes(x, c)
+    laws.times_commutes(x, a.plus(c))
+    laws.times_distributes(x, a, c)
+    laws.plus_regroups(a.times(x), b, c.times(x), d)
+  }
+
+  sum
+}
+
+// The line that applies `inner`, and then this one.
+pub fn Line.compose(self, inner: Line) -> Line {
+  claim every x: Rational { result.value_at(x) == @value_at(inner.value_at(x)) }
+
+  both = Line { slope: @slope.mul(inner.slope), intercept: @at(inner.intercept) }
+  prove every x: Rational { both.value_at(x) == @value_at(inner.value_at(x)) } by {
+    (a, b) = (@slope.value(), @intercept.value())
+    (c, d) = (inner.slope.value(), inner.intercept.value())
+    laws.times_distributes(a, c.times(x), d)
+    laws.times_associates(a, c, x)
+    laws.plus_associates(a.times(c).times(x), a.times(d), b)
+  }
+
+  both
+}
+
+// The line that undoes this one, or none if this one is flat.
+pub fn Line.inverse(self) -> Line? {
+  claim (result is none) == @is_flat()
+  claim if result is some(back) { not back.is_flat() and back.rises() == @rises() }
+  claim if result is some(back) {
+    every x: Rational { back.value_at(@value_at(x)) == x }
+  }
+
+  claim if result is some(back) {
+    every y: Rational { @value_at(back.value_at(y)) == y }
+  }
+
+  slope = try Fraction(1).div(@slope)
+  back = Line.through(@intercept, Fraction(0), slope)
+  prove every x: Rational { back.value_at(@value_at(x)) == x } by {
+    (a, b) = (@slope.value(), @intercept.value())
+    (c, d) = (slope.value(), back.intercept.value())
+    laws.times_distributes(c, a.times(x), b)
+    laws.times_associates(c, a, x)
+    laws.plus_associates(x, c.times(b), d)
+    laws.identities(x)
+  }
+
+  proof laws.identities(@slope.value())
+  prove every y: Rational { @value_at(back.value_at(y)) == y } by {
+    back.order(y, @value_at(back.value_at(y)))
+  }
+
+  proof @order(whole(0), whole(1))
+  proof back.order(@value_at(whole(0)), @value_at(whole(1)))
+
+  back
+}
+
+pub proof fn Line.flat_value(self, x: Rational) {
+  claim if @is_flat() { @value_at(x) == @intercept.value() }
+
+  laws.identities(x)
+  laws.identities(@intercept.value())
+}
+
+// A line that rises keeps the order of its inputs, and one that falls reverses it.
+pub proof fn Line.order(self, a: Rational, b: Rational) {
+  claim if not @is_flat() {
+    (@value_at(a) == @value_at(b)) == (a == b)
+      and @value_at(a).is_less(@value_at(b)) == if @rises() { a.is_less(b) } else { b.is_less(a) }
+  }
+
+  slope = @slope.value()
+  laws.times_and_order(slope, a, b)
+  laws.times_and_order(slope, b, a)
+  laws.plus_keeps_order(slope.times(a), slope.times(b), @intercept.value())
+  laws.plus_keeps_order(slope.times(b), slope.times(a), @intercept.value())
+}
