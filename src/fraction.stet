@@ -24,6 +24,7 @@ pub spec fn Fraction.value(self) -> Rational {
 
 // Two fractions are `==` exactly when they're the same number.
 pub proof fn Fraction.equals_by_value(self, other: Fraction) {
+  about @value(), other.value()
   claim (self == other) == (@value() == other.value())
 
   @top.equals_by_value(other.top)

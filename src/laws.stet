@@ -105,3 +105,40 @@ pub proof fn plus_regroups(a: Rational, b: Rational, c: Rational, d: Rational) {
   plus_associates(c, b, d)
   plus_associates(a, c, b.plus(d))
 }
+
+// A number between two others, or that same number if they're equal.
+pub spec fn mediant(a: Rational, b: Rational) -> Rational {
+  opaque
+
+  claim if a.is_less(b) { a.is_less(result) and result.is_less(b) }
+  claim if a == b { result == a }
+
+  proof of_parts(a)
+  proof of_parts(b)
+  proof of_order(a.top, a.bottom, a.top + b.top, a.bottom + b.bottom)
+  proof of_order(a.top + b.top, a.bottom + b.bottom, b.top, b.bottom)
+
+  if a == b { a } else { of(a.top + b.top, a.bottom + b.bottom) }
+}
+
+pub spec fn one_above(a: Rational) -> Rational {
+  opaque
+
+  claim a.is_less(result)
+
+  proof of_parts(a)
+  proof of_order(a.top, a.bottom, a.top + a.bottom, a.bottom)
+
+  of(a.top + a.bottom, a.bottom)
+}
+
+pub spec fn one_below(a: Rational) -> Rational {
+  opaque
+
+  claim result.is_less(a)
+
+  proof of_parts(a)
+  proof of_order(a.top - a.bottom, a.bottom, a.top, a.bottom)
+
+  of(a.top - a.bottom, a.bottom)
+}

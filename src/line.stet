@@ -122,6 +122,7 @@ pub proof fn Line.flat_value(self, x: Rational) {
 
 // A line that rises keeps the order of its inputs, and one that falls reverses it.
 pub proof fn Line.order(self, a: Rational, b: Rational) {
+  about @value_at(a), @value_at(b)
   claim if not @is_flat() {
     (@value_at(a) == @value_at(b)) == (a == b)
       and @value_at(a).is_less(@value_at(b)) == if @rises() { a.is_less(b) } else { b.is_less(a) }

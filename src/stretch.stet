@@ -1,0 +1,186 @@
+// Stretches of the number line, and the cuts that they run between.
+
+must only panic explicitly
+
+import ./fraction { Fraction }
+import ./laws
+import ./line { Line }
+import ./rational { Rational, whole }
+
+// A place where the number line can be cut in two. A cut is never on a number, so it always says
+// which side owns one: `:just_below(x)` gives x to the right, and `:just_above(x)` to the left.
+pub type Cut = minus_infinity | just_below(Fraction) | just_above(Fraction) | plus_infinity
+
+// Whether x is on the right of this cut, for use in claims.
+pub spec fn Cut.is_left_of(self, x: Rational) -> Bool {
+  match self {
+    :minus_infinity => true
+    :just_below(at) => not x.is_less(at.value())
+    :just_above(at) => at.value().is_less(x)
+    :plus_infinity => false
+  }
+}
+
+// Whether this cut is further left than the other, for use in claims.
+pub spec fn Cut.precedes(self, other: Cut) -> Bool {
+  match self {
+    :minus_infinity => other is not :minus_infinity
+    :just_below(at) => not other.is_left_of(at.value())
+    :just_above(at) => match other {
+      :minus_infinity => false
+      :just_below(later) | :just_above(later) => at.value().is_less(later.value())
+      :plus_infinity => true
+    }
+    :plus_infinity => false
+  }
+}
+
+// The number that this cut is next to, or none for an infinity.
+pub fn Cut.number(self) -> read Fraction? {
+  match self {
+    :just_below(at) | :just_above(at) => at
+    :minus_infinity | :plus_infinity => none
+  }
+}
+
+// Whether x is on the right of this cut.
+pub fn Cut.is_below(self, x: Fraction) -> Bool {
+  claim result == @is_left_of(x.value())
+
+  match self {
+    :minus_infinity => true
+    :just_below(at) => at.compare(x) <= 0
+    :just_above(at) => at.compare(x) < 0
+    :plus_infinity => false
+  }
+}
+
+// Whether this cut is further left than the other.
+pub fn Cut.is_before(self, other: Cut) -> Bool {
+  claim result == @precedes(other)
+
+  match self {
+    :minus_infinity => other is not :minus_infinity
+    :just_below(at) => not other.is_below(at)
+    :just_above(at) => match other {
+      :minus_infinity => false
+      :just_below(later) | :just_above(later) => at.compare(later) < 0
+      :plus_infinity => true
+    }
+    :plus_infinity => false
+  }
+}
+
+// Where a line that isn't flat takes this cut. One that falls swaps the cut's two sides.
+fn Cut.image(self, line: Line) -> Cut {
+  proved require not line.is_flat()
+  claim every x: Rational {
+    result.is_left_of(line.value_at(x)) == (@is_left_of(x) == line.rises())
+  }
+
+  rises = line.slope.sign() > 0
+  match self {
+    :minus_infinity => if rises { :minus_infinity } else { :plus_infinity }
+    :just_below(at) => if rises { :just_below(line.at(at)) } else { :just_above(line.at(at)) }
+    :just_above(at) => if rises { :just_above(line.at(at)) } else { :just_below(line.at(at)) }
+    :plus_infinity => if rises { :plus_infinity } else { :minus_infinity }
+  }
+}
+
+// All the numbers between two cuts. There's always at least one.
+pub type Stretch { pub readonly from: Cut, pub readonly to: Cut }
+  claim @from.precedes(@to)
+
+Stretch is Equal
+
+// Whether x is in this stretch, for use in claims.
+pub spec fn Stretch.holds(self, x: Rational) -> Bool {
+  @from.is_left_of(x) and not @to.is_left_of(x)
+}
+
+// Whether this stretch holds only one number, for use in claims.
+pub spec fn Stretch.is_point(self) -> Bool { @from is :just_below(x) and @to == :just_above(x) }
+
+// Returns the stretch between two cuts, or none if no number is above `from` and below `to`.
+pub fn Stretch.between(take from: Cut, take to: Cut) -> Stretch? {
+  claim (result is not none) == from.precedes(to)
+  claim if result is some(made) { made.from == from and made.to == to }
+
+  if from.is_before(to) { Stretch { from, to } } else { none }
+}
+
+// The whole number line.
+pub fn Stretch.everywhere() -> Stretch { Stretch { from: :minus_infinity, to: :plus_infinity } }
+
+// The stretch that holds only x.
+pub fn Stretch.point(x: Fraction) -> Stretch {
+  Stretch { from: :just_below(x), to: :just_above(x) }
+}
+
+pub fn Stretch.has(self, x: Fraction) -> Bool {
+  claim result == @holds(x.value())
+
+  @from.is_below(x) and not @to.is_below(x)
+}
+
+// Returns the one number in this stretch, or none if it holds more than one.
+pub fn Stretch.only_number(self) -> read Fraction? {
+  claim (result is not none) == @is_point()
+  claim if result is some(x) { @from == :just_below(x) }
+
+  if @from is :just_below(low) and @to is :just_above(high) and low == high { low } else { none }
+}
+
+// Returns the numbers that are in both stretches, or none if there are none.
+pub fn Stretch.intersection(self, other: Stretch) -> Stretch? {
+  claim (result is not none) == (@from.precedes(other.to) and other.from.precedes(@to))
+  claim every x: Rational {
+    (result is some(both) and both.holds(x)) == (@holds(x) and other.holds(x))
+  }
+
+  claim if result is some(both) {
+    every x: Rational {
+      both.from.is_left_of(x) == (@from.is_left_of(x) and other.from.is_left_of(x))
+    }
+  }
+
+  from = if @from.is_before(other.from) { other.from } else { @from }
+  to = if other.to.is_before(@to) { other.to } else { @to }
+  Stretch.between(from, to)
+}
+
+// The values that a line gives on this stretch.
+pub fn Stretch.image(self, line: Line) -> Stretch {
+  claim if line.is_flat() {
+    every y: Rational { result.holds(y) == (y == line.intercept.value()) }
+  } else {
+    every x: Rational { result.holds(line.value_at(x)) == @holds(x) }
+  }
+
+  if line.slope.sign() == 0 { return Stretch.point(line.intercept) }
+  (from, to) = (@from.image(line), @to.image(line))
+  prove from.is_left_of(line.value_at(@member())) == line.rises()
+  if line.slope.sign() > 0 { Stretch { from, to } } else { Stretch { from: to, to: from } }
+}
+
+// A number that's in this stretch, for use in claims.
+pub spec fn Stretch.member(self) -> Rational {
+  claim @holds(result)
+
+  number_between(@from, @to)
+}
+
+// A number between two cuts, which proofs use to show that two functions differ somewhere.
+pub spec fn number_between(from: Cut, to: Cut) -> Rational {
+  opaque
+
+  claim if from.precedes(to) { from.is_left_of(result) and not to.is_left_of(result) }
+
+  match (from, to) {
+    (:just_below(low) | :just_above(low), :just_below(high) | :just_above(high)) =>
+      laws.mediant(low.value(), high.value())
+    (:just_below(low) | :just_above(low), _) => laws.one_above(low.value())
+    (_, :just_below(high) | :just_above(high)) => laws.one_below(high.value())
+    else => whole(0)
+  }
+}
