@@ -2,8 +2,12 @@
 
 pub module
 
+must only panic explicitly
+
+import ./src/arranging { are_apart }
 import ./src/fraction
 import ./src/line
+import ./src/pieces as piece_lists { are_standard, push, value_from_piece, value_in }
 import ./src/rational
 import ./src/stretch
 
@@ -11,6 +15,72 @@ pub type Fraction = fraction.Fraction
 pub type Line = line.Line
 pub type Cut = stretch.Cut
 pub type Stretch = stretch.Stretch
+pub type Piece = piece_lists.Piece
+pub type Overlap = arranging.Overlap
 
 // The numbers that claims are written in. Code can't make one.
 pub type Rational = rational.Rational
+
+// A function from fractions to fractions. It has no value for an input that's in none of its
+// pieces. They go from left to right, and there are as few as there can be. An input that could go
+// with either of its neighbors, as a corner can, goes with the left one.
+pub type Piecewise { pub readonly pieces: List<Piece> }
+  claim are_standard(@pieces)
+
+Piecewise is Equal
+
+// What the function gives for x, for use in claims.
+pub spec fn Piecewise.value_at(self, x: Rational) -> Rational? { value_in(@pieces, x) }
+
+// Whether the function gives what the piece does, for each of the piece's inputs.
+pub spec fn Piecewise.follows(self, piece: Piece) -> Bool {
+  every x: Rational {
+    if piece.stretch.holds(x) { @value_at(x) == some(piece.line.value_at(x)) }
+  }
+}
+
+// The function that follows one line for every input.
+pub fn Piecewise.straight(take line: Line) -> Piecewise {
+  claim every x: Rational { result.value_at(x) == some(line.value_at(x)) }
+
+  Piecewise { pieces: [Piece { stretch: Stretch.everywhere(), line }] }
+}
+
+// Returns the value for x, or none if the function has none there.
+pub fn Piecewise.at(self, x: Fraction) -> Fraction? {
+  claim (result is none) == (@value_at(x.value()) is none)
+  claim if result is some(y) { @value_at(x.value()) == some(y.value()) }
+
+  index = @pieces.partition_point(piece => piece.stretch.to.is_below(x))
+  prove index == 0 or @pieces[index - 1].stretch.to.is_left_of(x.value())
+  prove index == @pieces.size or not @pieces[index].stretch.to.is_left_of(x.value())
+  piece = try @pieces.get(index)
+  proof value_from_piece(@pieces, index, x.value())
+  if piece.stretch.from.is_below(x) { piece.line.at(x) } else { none }
+}
+
+// Makes a function from its pieces, which may be in any order and may leave gaps. It fails if two
+// hold the same input, even if they agree on it, since that leaves open which side owns a jump.
+pub fn Piecewise.new(pieces: [Piece]) -> Piecewise fails Overlap {
+  claim if fails overlap { overlap.is_in(pieces) } else { are_apart(pieces) }
+  claim if succeeds {
+    every piece in pieces { result.follows(piece) }
+  }
+
+  claim if succeeds {
+    every x: Rational {
+      (result.value_at(x) is none) == (value_in(pieces, x) is none)
+    }
+  }
+
+  in_order = arranging.left_to_right(pieces)
+  var out = List<Piece>()
+  for index, piece in in_order {
+    invariant are_standard(out)
+    invariant every x: Rational { value_in(out, x) == value_in(in_order[..index], x) }
+
+    push(edit out, piece)
+  }
+
+  Piecewise { pieces: out }
+}

@@ -13,6 +13,8 @@ pub type Cut = minus_infinity | just_below(Fraction) | just_above(Fraction) | pl
 
 // Whether x is on the right of this cut, for use in claims.
 pub spec fn Cut.is_left_of(self, x: Rational) -> Bool {
+  opaque
+
   match self {
     :minus_infinity => true
     :just_below(at) => not x.is_less(at.value())
@@ -23,6 +25,8 @@ pub spec fn Cut.is_left_of(self, x: Rational) -> Bool {
 
 // Whether this cut is further left than the other, for use in claims.
 pub spec fn Cut.precedes(self, other: Cut) -> Bool {
+  opaque
+
   match self {
     :minus_infinity => other is not :minus_infinity
     :just_below(at) => not other.is_left_of(at.value())
@@ -183,4 +187,19 @@ pub spec fn number_between(from: Cut, to: Cut) -> Rational {
     (_, :just_below(high) | :just_above(high)) => laws.one_below(high.value())
     else => whole(0)
   }
+}
+
+proof fn cuts_are_ordered(a: Cut, b: Cut) {
+  about a.precedes(b)
+  claim a.precedes(b) == (a != b and not b.precedes(a))
+}
+
+proof fn cut_order_is_transitive(a: Cut, b: Cut, c: Cut) {
+  about a.precedes(b), b.precedes(c)
+  claim if a.precedes(b) and b.precedes(c) { a.precedes(c) }
+}
+
+proof fn cuts_sort_numbers(a: Cut, b: Cut, x: Rational) {
+  about a.is_left_of(x), b.is_left_of(x)
+  claim if a.is_left_of(x) and not b.is_left_of(x) { a.precedes(b) }
 }

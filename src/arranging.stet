@@ -1,0 +1,65 @@
+// Puts pieces in order, or finds two that overlap.
+
+must only panic explicitly
+
+import ./pieces { Piece, are_in_order }
+import ./rational { Rational }
+import ./stretch { Stretch }
+
+// The pieces at these two positions, counting from 0, both hold the inputs in `shared`.
+pub data Overlap { first: Size, second: Size, shared: Stretch }
+
+// Whether this describes two of these pieces, for use in claims.
+pub spec fn Overlap.is_in(self, pieces: [Piece]) -> Bool {
+  @first < @second < pieces.size and every x: Rational {
+    @shared.holds(x) == (pieces[@first].stretch.holds(x) and pieces[@second].stretch.holds(x))
+  }
+}
+
+// No input is in two of the pieces.
+pub spec fn are_apart(pieces: [Piece]) -> Bool {
+  every i in 0..pieces.size {
+    every j in 0..pieces.size {
+      every x: Rational {
+        if pieces[i].stretch.holds(x) and pieces[j].stretch.holds(x) { i == j }
+      }
+    }
+  }
+}
+
+pub fn left_to_right(pieces: [Piece]) -> List<Piece> fails Overlap {
+  claim if fails overlap { overlap.is_in(pieces) } else { are_apart(pieces) }
+  claim if succeeds { are_in_order(result) }
+  claim if succeeds {
+    (every piece in pieces { result.has(piece) }) and every piece in result { pieces.has(piece) }
+  }
+
+  order = sorted_positions(pieces)
+  var out = List<Piece>()
+  for rank, index in order {
+    invariant out.size == rank and are_in_order(out)
+    invariant every done in 0..rank { out[done] == pieces[order[done]] }
+
+    piece = pieces[index]
+    if out.last() is some(last) and piece.stretch.from.is_before(last.stretch.to) {
+      shared = last.stretch.intersection(piece.stretch) else panic("the pieces are sorted")
+      previous = order[rank - 1]
+      fail Overlap { first: min(previous, index), second: max(previous, index), shared }
+    }
+
+    out.push(piece)
+  }
+
+  out
+}
+
+// Each position in the list, sorted by where its piece starts.
+fn sorted_positions(pieces: [Piece]) -> List<Size> {
+  claim every index in result { index < pieces.size }
+  claim every index in 0..pieces.size { result.has(index) }
+  claim result.all_distinct(index => index)
+
+  var order = List<Size>.filled_by(pieces.size, index => index)
+  order.sort_with((a, b) => pieces[a].stretch.from.is_before(pieces[b].stretch.from))
+  order
+}

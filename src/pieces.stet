@@ -1,0 +1,111 @@
+// Lists of pieces in standard form, which is the one way that this package writes each function.
+
+must only panic explicitly
+
+import ./line { Line }
+import ./rational { Rational }
+import ./stretch { Cut, Stretch, number_between }
+
+// A line, and the inputs that it gives values for.
+pub data Piece { stretch: Stretch, line: Line }
+
+// What the piece that holds x gives for it, or none if no piece holds it.
+pub spec fn value_in(pieces: [Piece], x: Rational) -> Rational? {
+  claim (result is none) == every piece in pieces { not piece.stretch.holds(x) }
+  claim if result is some(y) {
+    any piece in pieces { piece.stretch.holds(x) and piece.line.value_at(x) == y }
+  }
+
+  last = pieces.last() else return none
+  if last.stretch.holds(x) { last.line.value_at(x) } else { value_in(pieces[..pieces.size - 1], x) }
+}
+
+// The pieces go from left to right, and don't overlap.
+pub spec fn are_in_order(pieces: [Piece]) -> Bool {
+  every j in 0..pieces.size {
+    every i in 0..j { not pieces[j].stretch.from.precedes(pieces[i].stretch.to) }
+  }
+}
+
+// Standard form. The pieces are in order, a piece of one input is flat, and no break is needless.
+pub spec fn are_standard(pieces: [Piece]) -> Bool {
+  are_in_order(pieces)
+    and (every piece in pieces {
+      if piece.stretch.is_point() { piece.line.is_flat() }
+    })
+    and every i in 1..pieces.size { is_needed_break(pieces[i - 1], pieces[i]) }
+}
+
+// There's a gap or a jump between two neighbors, or else a corner that the left one owns.
+pub spec fn is_needed_break(left: Piece, right: Piece) -> Bool {
+  if left.stretch.to != right.stretch.from { return true }
+  match left.stretch.to {
+    :just_above(_) if not left.stretch.is_point() => left.line != right.line
+    :just_below(x) | :just_above(x) =>
+      left.line.value_at(x.value()) != right.line.value_at(x.value())
+    :minus_infinity | :plus_infinity => true
+  }
+}
+
+// Adds a piece on the right, and keeps the list in standard form.
+pub fn push(edit pieces: List<Piece>, take piece: Piece) {
+  proved require are_standard(pieces)
+  proved require every x: Rational {
+    if piece.stretch.from.is_left_of(x) { value_in(pieces, x) is none }
+  }
+
+  claim are_standard(pieces)
+  claim every x: Rational {
+    value_in(pieces, x)
+      == if piece.stretch.holds(x) { some(piece.line.value_at(x)) } else { value_in(old pieces, x) }
+  }
+
+  proof ends_before(pieces, piece.stretch.from)
+
+  if edit pieces.last() is some(last)
+      and last.stretch.to == piece.stretch.from
+      and piece.stretch.from.number() is some(x)
+      and last.line.at(x) == piece.line.at(x) {
+    if last.stretch.only_number() is not none or last.line == piece.line {
+      last = Piece { stretch: spanning(last.stretch.from, piece.stretch.to), line: piece.line }
+      return
+    }
+
+    // The lines meet at a corner, which goes to the left one.
+    last.stretch = spanning(last.stretch.from, :just_above(x))
+    rest = Stretch.between(:just_above(x), piece.stretch.to) else return
+    pieces.push(Piece { stretch: rest, line: piece.line })
+  } else if piece.stretch.only_number() is some(x) {
+    pieces.push(Piece { stretch: piece.stretch, line: Line.flat(piece.line.at(x)) })
+  } else {
+    pieces.push(piece)
+  }
+}
+
+fn spanning(take from: Cut, take to: Cut) -> Stretch {
+  proved require from.precedes(to)
+  claim result.from == from and result.to == to
+
+  Stretch.between(from, to) else panic("a stretch that grows isn't empty")
+}
+
+// In a list that's in order, only one piece holds each input.
+pub proof fn value_from_piece(pieces: [Piece], index: Int, x: Rational) {
+  require are_in_order(pieces), 0 <= index < pieces.size
+  claim if pieces[index].stretch.holds(x) {
+    value_in(pieces, x) == some(pieces[index].line.value_at(x))
+  }
+}
+
+proof fn ends_before(pieces: [Piece], cut: Cut) {
+  require every x: Rational {
+    if cut.is_left_of(x) { value_in(pieces, x) is none }
+  }
+
+  claim every piece in pieces { not cut.precedes(piece.stretch.to) }
+
+  prove every piece in pieces { not cut.precedes(piece.stretch.to) } by {
+    from = if cut.precedes(piece.stretch.from) { piece.stretch.from } else { cut }
+    prove value_in(pieces, number_between(from, piece.stretch.to)) is not none
+  }
+}
