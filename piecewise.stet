@@ -10,6 +10,7 @@ import ./src/line
 import ./src/pieces as piece_lists { are_standard, push, value_from_piece, value_in }
 import ./src/rational
 import ./src/stretch
+import ./src/uniqueness
 
 pub type Fraction = fraction.Fraction
 pub type Line = line.Line
@@ -31,6 +32,14 @@ Piecewise is Equal
 
 // What the function gives for x, for use in claims.
 pub spec fn Piecewise.value_at(self, x: Rational) -> Rational? { value_in(@pieces, x) }
+
+// Functions that agree everywhere have identical pieces, so `==` compares what they give.
+pub proof fn Piecewise.equals_by_values(self, other: Piecewise) {
+  require every x: Rational { @value_at(x) == other.value_at(x) }
+  claim self == other
+
+  uniqueness.standard_form_is_unique(@pieces, other.pieces)
+}
 
 // Whether the function gives what the piece does, for each of the piece's inputs.
 pub spec fn Piecewise.follows(self, piece: Piece) -> Bool {

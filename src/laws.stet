@@ -142,3 +142,45 @@ pub spec fn one_below(a: Rational) -> Rational {
 
   of(a.top - a.bottom, a.bottom)
 }
+
+// If a * n + b equals c * n + d for two values of n, then a is c and b is d.
+pub proof fn coefficients_match(
+  a: Rational,
+  b: Rational,
+  c: Rational,
+  d: Rational,
+  x: Rational,
+  y: Rational,
+) {
+  require x != y, a.times(x).plus(b) == c.times(x).plus(d), a.times(y).plus(b) == c.times(y).plus(d)
+  claim a == c and b == d
+
+  gap_between_lines(a, b, c, d, x)
+  gap_between_lines(a, b, c, d, y)
+  times_and_order(a.minus(c), x, y)
+  times_and_order(a.minus(c), y, x)
+  subtracting_undoes_adding(a, c)
+  subtracting_undoes_adding(d, b)
+  identities(b)
+  identities(c)
+  identities(x)
+}
+
+proof fn gap_between_lines(a: Rational, b: Rational, c: Rational, d: Rational, x: Rational) {
+  require a.times(x).plus(b) == c.times(x).plus(d)
+  claim a.minus(c).times(x) == d.minus(b)
+
+  gap = a.minus(c)
+  subtracting_undoes_adding(a, c)
+  times_distributes(x, gap, c)
+  times_commutes(x, a)
+  times_commutes(x, c)
+  times_commutes(x, gap)
+  plus_commutes(gap.times(x), c.times(x))
+  plus_associates(c.times(x), gap.times(x), b)
+  plus_keeps_order(gap.times(x).plus(b), d, c.times(x))
+  plus_keeps_order(d, gap.times(x).plus(b), c.times(x))
+  plus_commutes(c.times(x), d)
+  plus_commutes(c.times(x), gap.times(x).plus(b))
+  subtracting_undoes_adding(gap.times(x), b)
+}

@@ -134,3 +134,12 @@ pub proof fn Line.order(self, a: Rational, b: Rational) {
   laws.plus_keeps_order(slope.times(a), slope.times(b), @intercept.value())
   laws.plus_keeps_order(slope.times(b), slope.times(a), @intercept.value())
 }
+
+pub proof fn Line.is_fixed_by_two_points(self, other: Line, x: Rational, y: Rational) {
+  require x != y, @value_at(x) == other.value_at(x), @value_at(y) == other.value_at(y)
+  claim self == other
+
+  (a, b) = (@slope.value(), @intercept.value())
+  (c, d) = (other.slope.value(), other.intercept.value())
+  laws.coefficients_match(a, b, c, d, x, y)
+}
