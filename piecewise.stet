@@ -18,6 +18,7 @@ pub type Cut = stretch.Cut
 pub type Stretch = stretch.Stretch
 pub type Piece = piece_lists.Piece
 pub type Overlap = arranging.Overlap
+pub type ParseError = piece_lists.ParseError
 
 // The numbers that claims are written in. Code can't make one.
 pub type Rational = rational.Rational
@@ -92,4 +93,25 @@ pub fn Piecewise.new(pieces: [Piece]) -> Piecewise fails Overlap {
   }
 
   Piecewise { pieces: out }
+}
+
+// Reads pieces such as "[0, 100]: 0.5 x + 4; (100, inf): 0.3 x", with a semicolon or a line break
+// between them. A square bracket owns its end of a stretch, and a round one doesn't.
+pub fn Piecewise.parse(text: Str) -> Piecewise fails ParseError | Overlap {
+  entries = text.split_in(piece_separators).filter(entry => not entry.is_blank())
+  Piecewise(entries.map(entry => Piece.parse(entry)))
+}
+
+const piece_separators = ascii_set(";\n")
+
+// It prints on one line, as `parse` reads it.
+pub Piecewise is Shown {
+  fn text(self) -> Text { @pieces.map(piece => "{piece}").join("; ") }
+}
+
+// So JSON and other formats hold a function as its text.
+pub Piecewise is FromText {
+  fn read(text: Str) -> Piecewise? {
+    Piecewise.parse(text) catch _ { return none }
+  }
 }

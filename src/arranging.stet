@@ -9,6 +9,12 @@ import ./stretch { Stretch }
 // The pieces at these two positions, counting from 0, both hold the inputs in `shared`.
 pub data Overlap { first: Size, second: Size, shared: Stretch }
 
+pub Overlap is Shown {
+  fn text(self) -> Text {
+    "pieces {@first} and {@second}, counting from 0, both hold {@shared}"
+  }
+}
+
 // Whether this describes two of these pieces, for use in claims.
 pub spec fn Overlap.is_in(self, pieces: [Piece]) -> Bool {
   @first < @second < pieces.size and every x: Rational {

@@ -133,6 +133,38 @@ pub fn Fraction.sign(self) -> Int {
 // Returns the nearest F64, as for drawing a graph, or none if that would be infinite.
 pub fn Fraction.to_float(self) -> F64? { @top.divide_to_float(@bottom) }
 
+// It prints as 5 or -2/3.
+pub Fraction is Shown {
+  fn text(self) -> Text {
+    if @bottom.to_int() == 1 { "{@top}" } else { "{@top}/{@bottom}" }
+  }
+}
+
+pub Fraction is FromText {
+  fn read(text: Str) -> Fraction? { Fraction.parse(text) }
+}
+
+// Reads a number such as 5, -2/3 or 0.15, which is exactly 3/20. Returns none for anything else.
+pub fn Fraction.parse(text: Str) -> Fraction? {
+  if text.strip_prefix("-") is some(rest) { return (try parse_unsigned(rest)).neg() }
+  parse_unsigned(text.trim_prefix("+"))
+}
+
+fn parse_unsigned(text: Str) -> Fraction? {
+  if text.cut('/') is (top, some(bottom)) {
+    return Fraction.of(try parse_digits(top), try parse_digits(bottom))
+  }
+
+  (whole, after_point) = text.cut('.')
+  places = after_point else ""
+  Fraction.of(try parse_digits(whole + places), Integer.from_int(10).pow(places.size))
+}
+
+// There's no limit on the digits, so that whatever was printed can be read back.
+fn parse_digits(digits: Str) -> Integer? {
+  (try Nat.parse_decimal(digits, digits.size)).to_integer()
+}
+
 fn reduced(top: Integer, bottom: Integer) -> Fraction {
   proved require bottom.value() > 0
   claim result.value() == rational.of(top.value(), bottom.value())

@@ -113,6 +113,57 @@ pub fn Line.inverse(self) -> Line? {
   back
 }
 
+// It prints as "2/3 x - 1", "-x" or "5".
+pub Line is Shown {
+  fn text(self) -> Text {
+    if @slope.sign() == 0 { return "{@intercept}" }
+
+    factor = if @slope == Fraction(1) {
+      ""
+    } else if @slope == Fraction(-1) {
+      "-"
+    } else {
+      "{@slope} "
+    }
+
+    if @intercept.sign() == 0 { return "{factor}x" }
+    if @intercept.sign() > 0 {
+      "{factor}x + {@intercept}"
+    } else {
+      "{factor}x - {@intercept.neg()}"
+    }
+  }
+}
+
+// Reads a sum of numbers and multiples of x, such as "2/3 x - 1" or "4 + 0.15 * x". Returns none
+// for anything else.
+pub fn Line.parse(text: Str) -> Line? {
+  formula = text.trim()
+  var sum = Line.flat(Fraction(0)), start = 0
+  for at, byte in formula.bytes {
+    if at > 0 and byte is '+' | '-' {
+      sum = sum.add(try parse_term(try formula.slice(start, at)))
+      start = at
+    }
+  }
+
+  sum.add(try parse_term(try formula.slice(start, formula.size)))
+}
+
+// Reads a term with its sign, such as "- 2 x", "x" or "+ 1/2".
+fn parse_term(term: Str) -> Line? {
+  sign = Fraction(if term.starts_with("-") { -1 } else { 1 })
+  unsigned = (term.strip_prefix("-") else term.trim_prefix("+")).trim()
+  factor = unsigned.strip_suffix("x") else return Line.flat(sign.mul(try Fraction.parse(unsigned)))
+  size = if factor.is_empty() {
+    Fraction(1)
+  } else {
+    try Fraction.parse(factor.trim().trim_suffix("*").trim())
+  }
+
+  Line { slope: sign.mul(size), intercept: Fraction(0) }
+}
+
 pub proof fn Line.flat_value(self, x: Rational) {
   claim if @is_flat() { @value_at(x) == @intercept.value() }
 

@@ -9,6 +9,32 @@ import ./stretch { Cut, Stretch, number_between }
 // A line, and the inputs that it gives values for.
 pub data Piece { stretch: Stretch, line: Line }
 
+// It prints as "[0, 5): 2 x + 1".
+pub Piece is Shown {
+  fn text(self) -> Text { "{@stretch}: {@line}" }
+}
+
+// The part of a piece's text that couldn't be read.
+pub type ParseError = no_colon(Text) | bad_stretch(Text) | bad_line(Text)
+
+pub ParseError is Shown {
+  fn text(self) -> Text {
+    match self {
+      :no_colon(text) => "\"{text}\" isn't a piece such as \"[0, 5): 2 x + 1\""
+      :bad_stretch(text) => "\"{text}\" isn't a stretch that holds some numbers, such as \"[0, 5)\""
+      :bad_line(text) => "\"{text}\" isn't a line such as \"2 x + 1\""
+    }
+  }
+}
+
+// Reads a stretch, a colon and a line.
+pub fn Piece.parse(text: Str) -> Piece fails ParseError {
+  (inputs, some(formula)) = text.cut(':') else fail :no_colon(text.trim())
+  stretch = Stretch.parse(inputs) else fail :bad_stretch(inputs.trim())
+  line = Line.parse(formula) else fail :bad_line(formula.trim())
+  Piece { stretch, line }
+}
+
 // What the piece that holds x gives for it, or none if no piece holds it.
 pub spec fn value_in(pieces: [Piece], x: Rational) -> Rational? {
   claim (result is none) == every piece in pieces { not piece.stretch.holds(x) }

@@ -167,6 +167,51 @@ pub fn Stretch.image(self, line: Line) -> Stretch {
   if line.slope.sign() > 0 { Stretch { from, to } } else { Stretch { from: to, to: from } }
 }
 
+// It prints as an interval, such as "[0, 5/2)" or "(7, inf)". A square bracket includes its end.
+pub Stretch is Shown {
+  fn text(self) -> Text {
+    opening = if @from is :just_below(_) { "[" } else { "(" }
+    closing = if @to is :just_above(_) { "]" } else { ")" }
+    "{opening}{end_text(@from)}, {end_text(@to)}{closing}"
+  }
+}
+
+fn end_text(cut: Cut) -> Text {
+  match cut {
+    :minus_infinity => "-inf"
+    :just_below(x) | :just_above(x) => "{x}"
+    :plus_infinity => "inf"
+  }
+}
+
+// Reads an interval such as "[0, 2.5)" or "(-inf, 7]". Returns none for anything else, and for an
+// interval that holds no numbers.
+pub fn Stretch.parse(text: Str) -> Stretch? {
+  (start, some(end)) = text.trim().cut(',') else return none
+  from = if start.strip_prefix("[") is some(number) {
+    try parse_cut(number, is_below: true)
+  } else {
+    try parse_cut(try start.strip_prefix("("), is_below: false)
+  }
+
+  to = if end.strip_suffix("]") is some(number) {
+    try parse_cut(number, is_below: false)
+  } else {
+    try parse_cut(try end.strip_suffix(")"), is_below: true)
+  }
+
+  Stretch.between(from, to)
+}
+
+fn parse_cut(text: Str, is_below: Bool) -> Cut? {
+  match text.trim() {
+    "-inf" => :minus_infinity
+    "inf" | "+inf" => :plus_infinity
+    number if is_below => :just_below(try Fraction.parse(number))
+    number => :just_above(try Fraction.parse(number))
+  }
+}
+
 // A number that's in this stretch, for use in claims.
 pub spec fn Stretch.member(self) -> Rational {
   claim @holds(result)

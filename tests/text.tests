@@ -1,0 +1,78 @@
+import json { Json }
+import piecewise { Fraction, Line, Overlap, Piecewise, Stretch }
+import ./sketches { Sketch }
+
+test "a number is whole, a fraction or an exact decimal" {
+  expect Fraction.parse("-6/4") == Fraction(-3, 2) and Fraction.parse("+007") == Fraction(7)
+  expect Fraction.parse("0.15") == Fraction(3, 20) and Fraction.parse("-.5") == Fraction(-1, 2)
+  expect "{Fraction(6, -4)} {Fraction(8, 2)}" == "-3/2 4"
+}
+
+test "anything else isn't a number" {
+  text = each("", "-", ".", "1/0", "1/", "1/-2", "1.5/2", "1.2.3", "--1", "+-1", "1e3", "1 2", "½")
+  expect Fraction.parse(text) is none
+}
+
+test "a number can have any number of digits" {
+  text = "1/" + "7".repeat(6000)
+  expect Fraction.parse(text) is some(number) and "{number}" == text
+}
+
+fn reprinted_line(text: Str) -> Text? { "{try Line.parse(text)}" }
+
+test reprinted_line {
+  "4 + 0.15 * x" => "3/20 x + 4"
+  " -x-1/2 "     => "-x - 1/2"
+  "+ 1x"         => "x"
+  "x - x + 3"    => "3"
+  ""             => none
+  "x +"          => none
+  "2 3 x"        => none
+  "1 + - 2"      => none
+  "* x"          => none
+  "x x"          => none
+  "2 y"          => none
+}
+
+fn reprinted_stretch(text: Str) -> Text? { "{try Stretch.parse(text)}" }
+
+test reprinted_stretch {
+  " [ 0,2.5 ) "  => "[0, 5/2)"
+  "(-1, 1]"      => "(-1, 1]"
+  "[3, 3]"       => "[3, 3]"
+  "[-inf, +inf]" => "(-inf, inf)"
+  "[3, 3)"       => none
+  "[2, 1]"       => none
+  "(inf, inf)"   => none
+  "[0, 1"        => none
+  "0, 1]"        => none
+  "[0, 1,000]"   => none
+}
+
+test "pieces are separated by semicolons or line breaks" {
+  function = Piecewise.parse("(100, inf): 0.3 x;\r\n\n  [0, 100]: 0.5 x + 4\r\n")
+  expect "{function}" == "[0, 100]: 1/2 x + 4; (100, inf): 3/10 x"
+}
+
+test "a refusal names what couldn't be read" {
+  expect refusal("[0, 1]: x; 2 x") == `"2 x" isn't a piece such as "[0, 5): 2 x + 1"`
+  expect refusal("[1, 0]: x")
+    == `"[1, 0]" isn't a stretch that holds some numbers, such as "[0, 5)"`
+  expect refusal("[0, 1]: x^2") == `"x^2" isn't a line such as "2 x + 1"`
+  expect refusal("[0, 1]: x; [1, 2]: 5") == "pieces 0 and 1, counting from 0, both hold [1, 1]"
+}
+
+fn refusal(text: Str) -> Text {
+  _ = Piecewise.parse(text) catch problem { return "{problem}" }
+  "accepted"
+}
+
+data Tariff is Json { price: Piecewise, discount: Fraction }
+
+test "what's printed reads back, in JSON too" (sketch: Sketch) {
+  tariff = Tariff { price: sketch.function(), discount: Fraction(1, 3) }
+  expect Piecewise.parse("{tariff.price}") == tariff.price
+  expect json.decode<Tariff>(json.encode(tariff)) == tariff
+}
+
+expect json.decode<Tariff>(`{"price": "[0, 1]: x; [0, 1]: 2", "discount": "0"}`) fails _
