@@ -7,7 +7,9 @@ must only panic explicitly
 import ./src/arranging { are_apart }
 import ./src/fraction
 import ./src/line
-import ./src/pieces as piece_lists { are_standard, push, value_from_piece, value_in }
+import ./src/pieces as piece_lists {
+  are_standard, clipped, nothing_from_piece_on, push, standardized, value_from_piece, value_in,
+}
 import ./src/rational
 import ./src/stretch
 import ./src/uniqueness
@@ -83,17 +85,54 @@ pub fn Piecewise.new(pieces: [Piece]) -> Piecewise fails Overlap {
     }
   }
 
-  in_order = arranging.left_to_right(pieces)
-  var out = List<Piece>()
-  for index, piece in in_order {
-    invariant are_standard(out)
-    invariant every x: Rational { value_in(out, x) == value_in(in_order[..index], x) }
+  Piecewise { pieces: standardized(arranging.left_to_right(pieces)) }
+}
 
-    push(edit out, piece)
+// The same function on this stretch, with no value outside it.
+pub fn Piecewise.within(self, stretch: Stretch) -> Piecewise {
+  claim every x: Rational {
+    result.value_at(x) == if stretch.holds(x) { @value_at(x) } else { none }
+  }
+
+  Piecewise { pieces: standardized(clipped(@pieces, stretch)) }
+}
+
+// The sum, which has a value wherever both functions do.
+pub fn Piecewise.add(self, other: Piecewise) -> Piecewise {
+  claim every x: Rational {
+    result.value_at(x) == sum_of(@value_at(x), other.value_at(x))
+  }
+
+  var out = List<Piece>()
+  for index, piece in @pieces {
+    invariant are_standard(out)
+    invariant every x: Rational {
+      value_in(out, x) == sum_of(value_in(@pieces[..index], x), other.value_at(x))
+    }
+
+    parts = clipped(other.pieces, piece.stretch)
+    spec earlier = out
+    proof nothing_from_piece_on(@pieces, index)
+    for done, part in parts {
+      invariant are_standard(out)
+      invariant every x: Rational {
+        value_in(out, x)
+          == if value_in(parts[..done], x) is some(y) {
+            some(piece.line.value_at(x).plus(y))
+          } else {
+            value_in(earlier, x)
+          }
+      }
+
+      proof nothing_from_piece_on(parts, done)
+      push(edit out, Piece { stretch: part.stretch, line: piece.line.add(part.line) })
+    }
   }
 
   Piecewise { pieces: out }
 }
+
+pub spec fn sum_of(a: Rational?, b: Rational?) -> Rational? { (try a).plus(try b) }
 
 // Reads pieces such as "[0, 100]: 0.5 x + 4; (100, inf): 0.3 x", with a semicolon or a line break
 // between them. A square bracket owns its end of a stretch, and a round one doesn't.

@@ -115,6 +115,66 @@ fn spanning(take from: Cut, take to: Cut) -> Stretch {
   Stretch.between(from, to) else panic("a stretch that grows isn't empty")
 }
 
+// Rewrites pieces that are in order in standard form.
+pub fn standardized(pieces: [Piece]) -> List<Piece> {
+  proved require are_in_order(pieces)
+  claim are_standard(result)
+  claim every x: Rational { value_in(result, x) == value_in(pieces, x) }
+
+  var out = List<Piece>()
+  for index, piece in pieces {
+    invariant are_standard(out)
+    invariant every x: Rational { value_in(out, x) == value_in(pieces[..index], x) }
+
+    push(edit out, piece)
+  }
+
+  out
+}
+
+// The parts of the pieces that are inside a stretch. It only visits those, after a binary search.
+pub fn clipped(pieces: [Piece], stretch: Stretch) -> List<Piece> {
+  proved require are_in_order(pieces)
+  claim are_in_order(result)
+  claim every part in result { not part.stretch.from.precedes(stretch.from) }
+  claim every x: Rational {
+    value_in(result, x) == if stretch.holds(x) { value_in(pieces, x) } else { none }
+  }
+
+  first = pieces.partition_point(piece => not stretch.from.is_before(piece.stretch.to))
+  prove first == 0 or not stretch.from.precedes(pieces[first - 1].stretch.to)
+  prove first == pieces.size or stretch.from.precedes(pieces[first].stretch.to)
+  var parts = List<Piece>(), index = first
+  while pieces.get(index) is some(piece) and piece.stretch.intersection(stretch) is some(inside) {
+    invariant first <= index <= pieces.size and are_in_order(parts)
+    invariant every part in parts {
+      not part.stretch.from.precedes(stretch.from)
+        and index > 0
+        and not pieces[index - 1].stretch.to.precedes(part.stretch.to)
+    }
+
+    invariant every x: Rational {
+      value_in(parts, x) == if stretch.holds(x) { value_in(pieces[..index], x) } else { none }
+    }
+
+    decreases pieces.size - index
+
+    parts.push(Piece { stretch: inside, line: piece.line })
+    index += 1
+  }
+
+  prove every later in index..pieces.size { not pieces[later].stretch.from.precedes(stretch.to) }
+  parts
+}
+
+// The pieces before this one have no value from its start on.
+pub proof fn nothing_from_piece_on(pieces: [Piece], index: Int) {
+  require are_in_order(pieces), 0 <= index < pieces.size
+  claim every x: Rational {
+    if pieces[index].stretch.from.is_left_of(x) { value_in(pieces[..index], x) is none }
+  }
+}
+
 // In a list that's in order, only one piece holds each input.
 pub proof fn value_from_piece(pieces: [Piece], index: Int, x: Rational) {
   require are_in_order(pieces), 0 <= index < pieces.size

@@ -143,9 +143,8 @@ pub fn Stretch.intersection(self, other: Stretch) -> Stretch? {
   }
 
   claim if result is some(both) {
-    every x: Rational {
-      both.from.is_left_of(x) == (@from.is_left_of(x) and other.from.is_left_of(x))
-    }
+    both.from == (if @from.precedes(other.from) { other.from } else { @from })
+      and both.to == if other.to.precedes(@to) { other.to } else { @to }
   }
 
   from = if @from.is_before(other.from) { other.from } else { @from }
