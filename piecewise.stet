@@ -5,6 +5,7 @@ pub module
 must only panic explicitly
 
 import ./src/arranging { are_apart }
+import ./src/composing
 import ./src/fraction
 import ./src/line
 import ./src/pieces as piece_lists {
@@ -133,6 +134,15 @@ pub fn Piecewise.add(self, other: Piecewise) -> Piecewise {
 }
 
 pub spec fn sum_of(a: Rational?, b: Rational?) -> Rational? { (try a).plus(try b) }
+
+// The function that applies `inner`, and then this one. It has a value wherever both steps do.
+pub fn Piecewise.compose(self, inner: Piecewise) -> Piecewise {
+  claim every x: Rational {
+    result.value_at(x) == if inner.value_at(x) is some(y) { @value_at(y) } else { none }
+  }
+
+  Piecewise { pieces: composing.composed(@pieces, inner.pieces) }
+}
 
 // Reads pieces such as "[0, 100]: 0.5 x + 4; (100, inf): 0.3 x", with a semicolon or a line break
 // between them. A square bracket owns its end of a stretch, and a round one doesn't.

@@ -160,6 +160,13 @@ pub fn Stretch.image(self, line: Line) -> Stretch {
     every x: Rational { result.holds(line.value_at(x)) == @holds(x) }
   }
 
+  claim if not line.is_flat() {
+    every x: Rational {
+      result.from.is_left_of(line.value_at(x))
+        == if line.rises() { @from.is_left_of(x) } else { not @to.is_left_of(x) }
+    }
+  }
+
   if line.slope.sign() == 0 { return Stretch.point(line.intercept) }
   (from, to) = (@from.image(line), @to.image(line))
   prove from.is_left_of(line.value_at(@member())) == line.rises()
@@ -231,6 +238,17 @@ pub spec fn number_between(from: Cut, to: Cut) -> Rational {
     (_, :just_below(high) | :just_above(high)) => laws.one_below(high.value())
     else => whole(0)
   }
+}
+
+pub proof fn Stretch.starts_inside(self, outer: Stretch) {
+  require every x: Rational {
+    if @holds(x) { outer.holds(x) }
+  }
+
+  claim not @from.precedes(outer.from)
+
+  x = number_between(@from, if @to.precedes(outer.from) { @to } else { outer.from })
+  prove if @holds(x) { outer.holds(x) }
 }
 
 proof fn cuts_are_ordered(a: Cut, b: Cut) {

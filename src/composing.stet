@@ -1,0 +1,114 @@
+// Feeds one list of pieces into another.
+
+must only panic explicitly
+
+import ./line { Line }
+import ./pieces {
+  Piece, are_in_order, are_standard, clipped, nothing_from_piece_on, push, value_in,
+}
+import ./rational { Rational }
+
+// What the pieces give for an input that may be missing.
+spec fn applied(pieces: [Piece], input: Rational?) -> Rational? { value_in(pieces, try input) }
+
+pub fn composed(outer: [Piece], inner: [Piece]) -> List<Piece> {
+  proved require are_in_order(outer), are_in_order(inner)
+  claim are_standard(result)
+  claim every x: Rational {
+    value_in(result, x) == if value_in(inner, x) is some(y) { value_in(outer, y) } else { none }
+  }
+
+  var out = List<Piece>()
+  for index, piece in inner {
+    invariant are_standard(out)
+    invariant every x: Rational {
+      value_in(out, x) == applied(outer, value_in(inner[..index], x))
+    }
+
+    proof nothing_from_piece_on(inner, index)
+    push_composed(edit out, outer, piece)
+  }
+
+  out
+}
+
+// Adds the pieces that `outer` makes of one inner piece.
+fn push_composed(edit out: List<Piece>, outer: [Piece], inner: Piece) {
+  proved require are_standard(out), are_in_order(outer)
+  proved require every x: Rational {
+    if inner.stretch.from.is_left_of(x) { value_in(out, x) is none }
+  }
+
+  claim are_standard(out)
+  claim every x: Rational {
+    value_in(out, x)
+      == if inner.stretch.holds(x) {
+        value_in(outer, inner.line.value_at(x))
+      } else {
+        value_in(old out, x)
+      }
+  }
+
+  reached = clipped(outer, inner.stretch.image(inner.line))
+  back = inner.line.inverse() else {
+    // A flat piece has one output, so it reaches at most one outer piece.
+    prove every x: Rational { inner.line.value_at(x) == inner.line.intercept.value() } by {
+      inner.line.flat_value(x)
+    }
+
+    if reached.first() is some(part) {
+      prove part.stretch.holds(inner.line.intercept.value()) by {
+        prove value_in(reached, part.stretch.member()) is not none
+      }
+
+      proof pieces.value_from_piece(reached, 0, inner.line.intercept.value())
+      push(edit out, Piece { stretch: inner.stretch, line: part.line.compose(inner.line) })
+    }
+
+    return
+  }
+
+  // A piece that falls meets the outer pieces from right to left.
+  rises = inner.line.slope.sign() > 0
+  spec earlier = out
+  for step in 0..reached.size {
+    spec done = if rises { reached[..step] } else { reached[reached.size - step..] }
+
+    invariant are_standard(out)
+    invariant every x: Rational {
+      value_in(out, x) == (value_in(done, inner.line.value_at(x)) else value_in(earlier, x))
+    }
+
+    part = reached[if rises { step } else { reached.size - 1 - step }]
+    inputs = part.stretch.image(back)
+    prove every x: Rational {
+      inputs.holds(x) == part.stretch.holds(inner.line.value_at(x))
+    } by {
+      prove back.value_at(inner.line.value_at(x)) == x
+    }
+
+    proof inputs.starts_inside(inner.stretch)
+    prove every x: Rational {
+      if inputs.from.is_left_of(x) { value_in(done, inner.line.value_at(x)) is none }
+    } by {
+      y = inner.line.value_at(x)
+      prove back.value_at(y) == x
+      prove if rises { part.stretch.from.is_left_of(y) } else { not part.stretch.to.is_left_of(y) }
+    }
+
+    proof if not rises { one_more_on_the_left(reached, reached.size - 1 - step) }
+    push(edit out, Piece { stretch: inputs, line: part.line.compose(inner.line) })
+  }
+}
+
+proof fn one_more_on_the_left(pieces: [Piece], index: Int) {
+  require are_in_order(pieces), 0 <= index < pieces.size
+  claim every y: Rational {
+    value_in(pieces[index..], y)
+      == if pieces[index].stretch.holds(y) {
+        some(pieces[index].line.value_at(y))
+      } else {
+        value_in(pieces[index + 1..], y)
+      }
+  }
+}
