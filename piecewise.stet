@@ -7,11 +7,12 @@ must only panic explicitly
 import ./src/arranging { are_apart }
 import ./src/composing
 import ./src/fraction
+import ./src/laws
 import ./src/line
 import ./src/pieces as piece_lists {
   are_standard, clipped, nothing_from_piece_on, push, standardized, value_from_piece, value_in,
 }
-import ./src/rational
+import ./src/rational { whole }
 import ./src/stretch
 import ./src/uniqueness
 
@@ -133,8 +134,6 @@ pub fn Piecewise.add(self, other: Piecewise) -> Piecewise {
   Piecewise { pieces: out }
 }
 
-pub spec fn sum_of(a: Rational?, b: Rational?) -> Rational? { (try a).plus(try b) }
-
 // The function that applies `inner`, and then this one. It has a value wherever both steps do.
 pub fn Piecewise.compose(self, inner: Piecewise) -> Piecewise {
   claim every x: Rational {
@@ -142,6 +141,84 @@ pub fn Piecewise.compose(self, inner: Piecewise) -> Piecewise {
   }
 
   Piecewise { pieces: composing.composed(@pieces, inner.pieces) }
+}
+
+// The function whose every value is this one's times the factor.
+pub fn Piecewise.scale(self, factor: Fraction) -> Piecewise {
+  claim every x: Rational {
+    result.value_at(x) == if @value_at(x) is some(y) { some(factor.value().times(y)) } else { none }
+  }
+
+  Piecewise.straight(Line.proportional(factor)).compose(self)
+}
+
+// The difference, which has a value wherever both functions do.
+pub fn Piecewise.sub(self, other: Piecewise) -> Piecewise {
+  claim every x: Rational {
+    result.value_at(x) == difference_of(@value_at(x), other.value_at(x))
+  }
+
+  prove every y: Rational { whole(-1).times(y) == y.negated() } by { laws.identities(y) }
+  @add(other.scale(Fraction(-1)))
+}
+
+// The lower of the two values, wherever both functions have one.
+pub fn Piecewise.min(self, other: Piecewise) -> Piecewise {
+  claim every x: Rational {
+    result.value_at(x) == lower_of(@value_at(x), other.value_at(x))
+  }
+
+  @extreme(other, is_max: false)
+}
+
+// The higher of the two values, wherever both functions have one.
+pub fn Piecewise.max(self, other: Piecewise) -> Piecewise {
+  claim every x: Rational {
+    result.value_at(x) == higher_of(@value_at(x), other.value_at(x))
+  }
+
+  @extreme(other, is_max: true)
+}
+
+// max(a, b) is b + max(a - b, 0), and likewise for min. Composing finds where a - b crosses 0.
+fn Piecewise.extreme(self, other: Piecewise, is_max: Bool) -> Piecewise {
+  claim every x: Rational {
+    result.value_at(x) == extreme_of(@value_at(x), other.value_at(x), is_max)
+  }
+
+  (zero, identity) = (Line.flat(Fraction(0)), Line.proportional(Fraction(1)))
+  clamp = if is_max { split_at_zero(zero, identity) } else { split_at_zero(identity, zero) }
+  difference = @sub(other)
+  clamped = clamp.compose(difference)
+  chosen = other.add(clamped)
+  prove every x: Rational {
+    chosen.value_at(x) == extreme_of(@value_at(x), other.value_at(x), is_max)
+  } by {
+    if @value_at(x) is some(a) and other.value_at(x) is some(b) {
+      laws.difference(a, b)
+      laws.identities(b)
+      laws.identities(a.minus(b))
+      prove difference.value_at(x) == some(a.minus(b))
+      prove clamped.value_at(x) == some(if b.is_less(a) == is_max { a.minus(b) } else { whole(0) })
+    } else {
+      prove difference.value_at(x) is none and clamped.value_at(x) is none
+    }
+  }
+
+  chosen
+}
+
+// The function that follows one line up to 0, and another above it.
+fn split_at_zero(left: Line, right: Line) -> Piecewise {
+  claim every x: Rational {
+    result.value_at(x)
+      == some(if whole(0).is_less(x) { right.value_at(x) } else { left.value_at(x) })
+  }
+
+  var pieces = List<Piece>()
+  push(edit pieces, Piece { stretch: Stretch.at_most(Fraction(0)), line: left })
+  push(edit pieces, Piece { stretch: Stretch.more_than(Fraction(0)), line: right })
+  Piecewise { pieces }
 }
 
 // Reads pieces such as "[0, 100]: 0.5 x + 4; (100, inf): 0.3 x", with a semicolon or a line break
@@ -163,4 +240,22 @@ pub Piecewise is FromText {
   fn read(text: Str) -> Piecewise? {
     Piecewise.parse(text) catch _ { return none }
   }
+}
+
+// The claims above combine two values with these. Each gives none unless there are two.
+
+pub spec fn sum_of(a: Rational?, b: Rational?) -> Rational? { (try a).plus(try b) }
+
+pub spec fn difference_of(a: Rational?, b: Rational?) -> Rational? { (try a).minus(try b) }
+
+pub spec fn lower_of(a: Rational?, b: Rational?) -> Rational? {
+  if (try a).is_less(try b) { a } else { b }
+}
+
+pub spec fn higher_of(a: Rational?, b: Rational?) -> Rational? {
+  if (try a).is_less(try b) { b } else { a }
+}
+
+spec fn extreme_of(a: Rational?, b: Rational?, is_max: Bool) -> Rational? {
+  if is_max { higher_of(a, b) } else { lower_of(a, b) }
 }

@@ -69,6 +69,19 @@ pub proof fn plus_keeps_order(a: Rational, b: Rational, c: Rational) {
   scaling_keeps_order(a.top * b.bottom, b.top * a.bottom, c.bottom * c.bottom)
 }
 
+// The difference of two numbers leads from one to the other, and its sign says which is less.
+pub proof fn difference(a: Rational, b: Rational) {
+  claim b.plus(a.minus(b)) == a
+  claim a.minus(b).is_less(whole(0)) == a.is_less(b)
+    and whole(0).is_less(a.minus(b)) == b.is_less(a)
+
+  subtracting_undoes_adding(a, b)
+  plus_commutes(b, a.minus(b))
+  identities(b)
+  plus_keeps_order(a, b, b.negated())
+  plus_keeps_order(b, a, b.negated())
+}
+
 // Multiplying both sides by a positive number keeps their order, and a negative one reverses it.
 pub proof fn times_and_order(factor: Rational, a: Rational, b: Rational) {
   claim if whole(0).is_less(factor) { factor.times(a).is_less(factor.times(b)) == a.is_less(b) }

@@ -30,6 +30,18 @@ pub fn Line.flat(value: Fraction) -> Line {
   line
 }
 
+// The line that multiplies its input by the slope.
+pub fn Line.proportional(take slope: Fraction) -> Line {
+  claim every x: Rational { result.value_at(x) == slope.value().times(x) }
+
+  line = Line { slope, intercept: Fraction(0) }
+  prove every x: Rational { line.value_at(x) == line.slope.value().times(x) } by {
+    laws.identities(line.slope.value().times(x))
+  }
+
+  line
+}
+
 // The line with this slope that gives y for x.
 pub fn Line.through(x: Fraction, y: Fraction, slope: Fraction) -> Line {
   claim result.slope == slope and result.value_at(x.value()) == y.value()
@@ -161,7 +173,7 @@ fn parse_term(term: Str) -> Line? {
     try Fraction.parse(factor.trim().trim_suffix("*").trim())
   }
 
-  Line { slope: sign.mul(size), intercept: Fraction(0) }
+  Line.proportional(sign.mul(size))
 }
 
 pub proof fn Line.flat_value(self, x: Rational) {

@@ -31,3 +31,39 @@ test "a function within a stretch has no other values" (sketch: Sketch) {
     expect part.at(x) == if stretch.has(x) { model.at(x) } else { none }
   }
 }
+
+test "a minimum and a maximum switch exactly where the lines cross" {
+  (a, b) = (Piecewise.parse("[0, inf): 3 x"), Piecewise.parse("(-inf, 9): 1/2 x + 1"))
+  expect "{a.min(b)}" == "[0, 2/5]: 3 x; (2/5, 9): 1/2 x + 1"
+  expect "{a.max(b)}" == "[0, 2/5]: 1/2 x + 1; (2/5, 9): 3 x"
+}
+
+test "a minimum keeps a lone input where the other side owns the jump" {
+  (a, b) = (Piecewise.parse("[0, 1]: 0; (1, 2]: 9"), Piecewise.parse("[0, 1): 9; [1, 2]: 0"))
+  expect "{a.min(b)}" == "[0, 2]: 0"
+  expect "{a.max(b)}" == "[0, 1): 9; [1, 1]: 0; (1, 2]: 9"
+}
+
+test "differences, minimums and maximums go input by input" (a: Sketch, b: Sketch) {
+  (f, g, first, second) = (a.function(), b.function(), a.model(), b.model())
+  (difference, lower, higher) = (f.sub(g), f.min(g), f.max(g))
+  for x in probes_for(lower) + probes_for(higher) {
+    if (first.at(x), second.at(x)) is (some(y), some(z)) {
+      expect difference.at(x) == y.sub(z)
+      expect (lower.at(x), higher.at(x))
+        == if y.compare(z) < 0 { (some(y), some(z)) } else { (some(z), some(y)) }
+    } else {
+      expect difference.at(x) is none and lower.at(x) is none and higher.at(x) is none
+    }
+  }
+}
+
+test "different routes to one function give identical pieces" (a: Sketch, b: Sketch) {
+  (f, g) = (a.function(), b.function())
+  expect f.min(g).pieces == g.min(f).pieces
+  expect f.min(g).add(f.max(g)).pieces == f.add(g).pieces
+  expect f.add(f).pieces == f.scale(Fraction(2)).pieces
+}
+
+expect "{Piecewise.parse("[0, 1): x; [1, 2]: 5; (3, 4): 1").scale(Fraction(0))}"
+  == "[0, 2]: 0; (3, 4): 0"
