@@ -13,7 +13,7 @@ import ./src/pieces as piece_lists {
   are_standard, clipped, nothing_from_piece_on, push, standardized, value_from_piece, value_in,
 }
 import ./src/rational { whole }
-import ./src/stretch
+import ./src/stretch { are_separate, covers }
 import ./src/uniqueness
 
 pub type Fraction = fraction.Fraction
@@ -219,6 +219,65 @@ fn split_at_zero(left: Line, right: Line) -> Piecewise {
   push(edit pieces, Piece { stretch: Stretch.at_most(Fraction(0)), line: left })
   push(edit pieces, Piece { stretch: Stretch.more_than(Fraction(0)), line: right })
   Piecewise { pieces }
+}
+
+// The inputs whose values are in this stretch, as in "what can I get for at most 20?".
+pub fn Piecewise.inputs_giving(self, outputs: Stretch) -> List<Stretch> {
+  claim are_separate(result)
+  claim every x: Rational {
+    covers(result, x) == (@value_at(x) is some(y) and outputs.holds(y))
+  }
+
+  // This has one value for all of those inputs, so its standard form joins any stretches that
+  // touch.
+  zero = Line.flat(Fraction(0))
+  spec line = zero
+  marked = Piecewise.straight(zero).within(outputs).compose(self)
+  proof uniqueness.one_line_never_touches_itself(marked.pieces, line)
+  stretches = marked.pieces.map(piece => piece.stretch)
+  prove every x: Rational { covers(stretches, x) == (marked.value_at(x) is not none) }
+  stretches
+}
+
+// Where one function is lower than another, equal to it, and higher. Each list goes from left to
+// right, and each stretch is as long as it can be.
+pub data Comparison { lower: List<Stretch>, equal: List<Stretch>, higher: List<Stretch> }
+
+// Compares this function with the other, wherever both have a value.
+pub fn Piecewise.compare(self, other: Piecewise) -> Comparison {
+  claim are_separate(result.lower) and are_separate(result.equal) and are_separate(result.higher)
+  claim every x: Rational { result.places(x, @value_at(x), other.value_at(x)) }
+
+  (difference, zero) = (@sub(other), Fraction(0))
+  (negative, nothing, positive) =
+    (Stretch.less_than(zero), Stretch.point(zero), Stretch.more_than(zero))
+  comparison = Comparison {
+    lower: difference.inputs_giving(negative),
+    equal: difference.inputs_giving(nothing),
+    higher: difference.inputs_giving(positive),
+  }
+
+  prove every x: Rational { comparison.places(x, @value_at(x), other.value_at(x)) } by {
+    prove difference.value_at(x) == difference_of(@value_at(x), other.value_at(x))
+    if @value_at(x) is some(a) and other.value_at(x) is some(b) {
+      laws.difference(a, b)
+      prove negative.holds(a.minus(b)) == a.is_less(b)
+      prove nothing.holds(a.minus(b)) == (a == b)
+      prove positive.holds(a.minus(b)) == b.is_less(a)
+    }
+  }
+
+  comparison
+}
+
+// Whether x is in the one list that fits its two values, or in no list if a value is missing.
+pub spec fn Comparison.places(self, x: Rational, own: Rational?, other: Rational?) -> Bool {
+  found = (covers(@lower, x), covers(@equal, x), covers(@higher, x))
+  if (own, other) is (some(a), some(b)) {
+    found == (a.is_less(b), a == b, b.is_less(a))
+  } else {
+    found == (false, false, false)
+  }
 }
 
 // Reads pieces such as "[0, 100]: 0.5 x + 4; (100, inf): 0.3 x", with a semicolon or a line break

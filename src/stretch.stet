@@ -238,6 +238,16 @@ fn parse_cut(text: Str, is_below: Bool) -> Cut? {
   }
 }
 
+// Whether x is in one of the stretches.
+pub spec fn covers(stretches: [Stretch], x: Rational) -> Bool {
+  any stretch in stretches { stretch.holds(x) }
+}
+
+// The stretches go from left to right, with at least one number between each and the next.
+pub spec fn are_separate(stretches: [Stretch]) -> Bool {
+  every i in 1..stretches.size { stretches[i - 1].to.precedes(stretches[i].from) }
+}
+
 // A number that's in this stretch, for use in claims.
 pub spec fn Stretch.member(self) -> Rational {
   claim @holds(result)

@@ -34,6 +34,44 @@ pub proof fn standard_form_is_unique(a: [Piece], b: [Piece]) {
   }
 }
 
+// If all of a function's values are on one line, each break between its pieces is a gap.
+pub proof fn one_line_never_touches_itself(pieces: [Piece], line: Line) {
+  require are_standard(pieces)
+  require every x: Rational {
+    if value_in(pieces, x) is some(y) { y == line.value_at(x) }
+  }
+
+  claim every i in 1..pieces.size { pieces[i - 1].stretch.to.precedes(pieces[i].stretch.from) } by {
+    (left, right) = (pieces[i - 1], pieces[i])
+    piece_is_on_line(pieces, i - 1, line)
+    piece_is_on_line(pieces, i, line)
+    if left.stretch.to == right.stretch.from {
+      break_is_needless(left, right, line, right.stretch.to)
+    }
+  }
+}
+
+proof fn piece_is_on_line(pieces: [Piece], index: Int, line: Line) {
+  require are_standard(pieces), 0 <= index < pieces.size
+  require every x: Rational {
+    if value_in(pieces, x) is some(y) { y == line.value_at(x) }
+  }
+
+  claim agree_between(
+    pieces[index].line,
+    line,
+    pieces[index].stretch.from,
+    pieces[index].stretch.to,
+  )
+
+  piece = pieces[index]
+  prove every x: Rational {
+    if piece.stretch.holds(x) { piece.line.value_at(x) == line.value_at(x) }
+  } by {
+    value_from_piece(pieces, index, x)
+  }
+}
+
 // If a started earlier, it would have a value where b has none.
 proof fn starts_no_earlier(a: [Piece], b: [Piece]) {
   require are_standard(a), are_standard(b), agree(a, b), a.size > 0
