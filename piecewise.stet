@@ -7,6 +7,7 @@ must only panic explicitly
 import ./src/arranging { are_apart }
 import ./src/composing
 import ./src/fraction
+import ./src/inverting { is_repeated }
 import ./src/laws
 import ./src/line
 import ./src/pieces as piece_lists {
@@ -278,6 +279,46 @@ pub spec fn Comparison.places(self, x: Rational, own: Rational?, other: Rational
   } else {
     found == (false, false, false)
   }
+}
+
+// Why a function has no inverse. Each of the `outputs` comes from more than one input, and `inputs`
+// has all the inputs that give them. If a function has several such places, this is one of them.
+pub data NotInvertible { outputs: Stretch, inputs: List<Stretch> }
+
+pub NotInvertible is Shown {
+  fn text(self) -> Text {
+    inputs = @inputs.map(stretch => "{stretch}").join(" and ")
+    if @outputs.only_number() is some(output) {
+      "the inputs in {inputs} share the output {output}"
+    } else {
+      "the inputs in {inputs} share the outputs in {@outputs}"
+    }
+  }
+}
+
+// The function that takes each output back to its input. It has no value for a number that this
+// one never gives, such as one that a jump skips. It fails only if two inputs share an output.
+pub fn Piecewise.inverse(self) -> Piecewise fails NotInvertible {
+  claim if succeeds {
+    every x: Rational {
+      every y: Rational { (result.value_at(y) == some(x)) == (@value_at(x) == some(y)) }
+    }
+  }
+
+  claim if fails NotInvertible { outputs, inputs } {
+    (every y: Rational {
+      if outputs.holds(y) { is_repeated(@pieces, y) }
+    })
+      and every x: Rational {
+        covers(inputs, x) == (@value_at(x) is some(y) and outputs.holds(y))
+      }
+  }
+
+  pieces = inverting.inverted(@pieces) catch repeated {
+    fail NotInvertible { outputs: repeated.outputs, inputs: @inputs_giving(repeated.outputs) }
+  }
+
+  Piecewise { pieces: standardized(pieces) }
 }
 
 // Reads pieces such as "[0, 100]: 0.5 x + 4; (100, inf): 0.3 x", with a semicolon or a line break

@@ -270,6 +270,21 @@ pub spec fn number_between(from: Cut, to: Cut) -> Rational {
   }
 }
 
+// A second number between two cuts that hold more than one.
+pub spec fn another_number_between(from: Cut, to: Cut) -> Rational {
+  opaque
+
+  require from.precedes(to), not (from is :just_below(x) and to == :just_above(x))
+  claim from.is_left_of(result) and not to.is_left_of(result) and result != number_between(from, to)
+
+  proof { unfold number_between(from, to) }
+
+  match to {
+    :just_below(high) | :just_above(high) => laws.mediant(number_between(from, to), high.value())
+    else => laws.one_above(number_between(from, to))
+  }
+}
+
 pub proof fn Stretch.starts_inside(self, outer: Stretch) {
   require every x: Rational {
     if @holds(x) { outer.holds(x) }

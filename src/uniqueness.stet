@@ -1,10 +1,9 @@
 // The proof that a function has only one standard form. Nothing here is ever compiled.
 
-import ./laws
 import ./line { Line }
 import ./pieces { Piece, are_standard, is_needed_break, value_from_piece, value_in }
 import ./rational { Rational, whole }
-import ./stretch { Cut, number_between }
+import ./stretch { Cut, another_number_between, number_between }
 
 pub spec fn agree(a: [Piece], b: [Piece]) -> Bool {
   every x: Rational { value_in(a, x) == value_in(b, x) }
@@ -166,16 +165,8 @@ proof fn lines_are_equal(a: Line, b: Line, from: Cut, to: Cut) {
   require from.precedes(to), agree_between(a, b, from, to)
   claim (from is :just_below(x) and to == :just_above(x)) or a == b
 
-  first = number_between(from, to)
-  second = match to {
-    :just_below(high) | :just_above(high) => laws.mediant(first, high.value())
-    else => laws.one_above(first)
-  }
-
   if not (from is :just_below(x) and to == :just_above(x)) {
-    prove first != second by { unfold number_between(from, to) }
-    prove from.is_left_of(second) and not to.is_left_of(second)
-    a.is_fixed_by_two_points(b, first, second)
+    a.is_fixed_by_two_points(b, number_between(from, to), another_number_between(from, to))
   }
 }
 

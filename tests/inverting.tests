@@ -1,0 +1,80 @@
+import piecewise { Fraction, Line, NotInvertible, Piece, Piecewise }
+import ./sketches { Sketch, probes, probes_for }
+
+fn inverse_or_refusal(text: Str) -> Text {
+  function = Piecewise.parse(text)
+  "{function.inverse() catch refusal { return "{refusal}" }}"
+}
+
+test inverse_or_refusal {
+  "[0, 1]: 2 x; (1, inf): 1/2 x + 3/2"  => "[0, 2]: 1/2 x; (2, inf): 2 x - 3"
+  // A jump leaves a gap, on the side that didn't own it.
+  "[0, 1]: x; (1, 2]: x + 5"            => "[0, 1]: x; (6, 7]: x - 5"
+  "[0, 1): x; [1, 1]: 3; (1, 2]: x + 5" => "[0, 1): x; [3, 3]: 1; (6, 7]: x - 5"
+  // A gap can close.
+  "[0, 1): x; [5, 6]: x - 4"            => "[0, 1): x; [1, 2]: x + 4"
+  "[0, 1): -x; [1, 2]: x"               => "(-1, 0]: -x; [1, 2]: x"
+  ""                                    => ""
+  // The whole flat stretch is named, though its first input belongs to the piece before it.
+  "[0, 1]: x; (1, 2]: 1; (2, 3]: x"     => "the inputs in [1, 2] share the output 1"
+  "[0, 10): 3 x; [10, inf): 2 x"        => "the inputs in [20/3, 15) share the outputs in [20, 30)"
+  "[0, 1]: x; (1, 2]: 2 - x"            => "the inputs in [0, 1) and (1, 2] share the outputs in [0, 1)"
+  "[0, 1]: x; [5, 6]: x - 4"            => "the inputs in [1, 1] and [5, 5] share the output 1"
+  // The pieces that clash needn't be neighbors.
+  "[0, 1]: x; [2, 2]: 9; [3, 3]: 1/2"   => "the inputs in [1/2, 1/2] and [3, 3] share the output 1/2"
+}
+
+test "an inverse undoes its function, and a refusal names real repeats" (sketch: Sketch) {
+  (function, model) = (sketch.function(), sketch.model())
+  back = function.inverse() catch refusal {
+    for y in probes([refusal.outputs]) {
+      if refusal.outputs.has(y) { expect has_two_inputs(sketch.pieces(), y) }
+    }
+
+    for x in probes(refusal.inputs) {
+      expect refusal.inputs.any(stretch => stretch.has(x))
+        == (model.at(x) is some(y) and refusal.outputs.has(y))
+    }
+
+    return
+  }
+
+  expect_undoes(back, function)
+}
+
+// Few sketches have an inverse, so this one is steepened until it only rises, or only falls.
+test "a function that only rises, or only falls, has an inverse" (sketch: Sketch, falls: Bool) {
+  var pieces = sketch.pieces()
+  for index, edit piece in pieces {
+    piece.line = piece.line.add(Line { slope: Fraction(2), intercept: Fraction(40 * index) })
+  }
+
+  function = Piecewise(pieces).scale(Fraction(if falls { -1 } else { 1 }))
+  expect_undoes(function.inverse(), function)
+}
+
+fn expect_undoes(back: Piecewise, function: Piecewise) {
+  for x in probes_for(function) {
+    if function.at(x) is some(y) { expect back.at(y) == x }
+  }
+
+  for y in probes_for(back) {
+    if back.at(y) is some(x) { expect function.at(x) == y }
+  }
+
+  expect back.inverse().pieces == function.pieces
+}
+
+// Solves each piece for y.
+fn has_two_inputs(pieces: [Piece], y: Fraction) -> Bool {
+  var found = 0
+  for piece in pieces {
+    if y.sub(piece.line.intercept).div(piece.line.slope) is some(x) {
+      found += Int(piece.stretch.has(x))
+    } else if piece.line.intercept == y {
+      found += if piece.stretch.only_number() is none { 2 } else { 1 }
+    }
+  }
+
+  found >= 2
+}
