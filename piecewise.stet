@@ -91,6 +91,71 @@ pub fn Piecewise.new(pieces: [Piece]) -> Piecewise fails Overlap {
   Piecewise { pieces: standardized(arranging.left_to_right(pieces)) }
 }
 
+// A line that applies from a breakpoint on. `:just_below(x)` puts x in this tier, and
+// `:just_above(x)` leaves it in the one before.
+pub data Tier { from: Cut, line: Line }
+
+// The tier at this position, counting from 0, doesn't start before the next one does.
+pub data EmptyTier { index: Size }
+
+pub EmptyTier is Shown {
+  fn text(self) -> Text {
+    "tier {@index}, counting from 0, ends before it holds any input"
+  }
+}
+
+// Makes a function from tiers that go from left to right. Each lasts until the next one starts, and
+// the last never ends. The function has no value before the first.
+pub fn Piecewise.of_tiers(tiers: [Tier]) -> Piecewise fails EmptyTier {
+  claim fails == any i in 0..tiers.size { not tiers[i].from.precedes(tier_end(tiers, i)) }
+  claim if succeeds {
+    every x: Rational {
+      (result.value_at(x) is not none) == (tiers.size > 0 and tiers[0].from.is_left_of(x))
+    }
+  }
+
+  claim if succeeds {
+    every i in 0..tiers.size { follows_tier(result.pieces, tiers, i) }
+  }
+
+  var pieces = List<Piece>()
+  for index, tier in tiers {
+    invariant are_standard(pieces)
+    invariant every i in 0..index {
+      tiers[i].from.precedes(tier_end(tiers, i)) and follows_tier(pieces, tiers, i)
+    }
+
+    invariant index == 0 or tiers[0].from.precedes(tier_end(tiers, index - 1))
+    invariant every x: Rational {
+      (value_in(pieces, x) is not none)
+        == (index > 0
+          and tiers[0].from.is_left_of(x)
+          and not tier_end(tiers, index - 1).is_left_of(x))
+    }
+
+    end = tiers.get(index + 1)?.from else :plus_infinity
+    stretch = Stretch.between(tier.from, end) else fail EmptyTier { index }
+    push(edit pieces, Piece { stretch, line: tier.line })
+  }
+
+  Piecewise { pieces }
+}
+
+pub spec fn tier_end(tiers: [Tier], index: Int) -> Cut {
+  if 0 <= index + 1 < tiers.size { tiers[index + 1].from } else { :plus_infinity }
+}
+
+// The pieces give what a tier's line does, from its start to the next tier's.
+pub spec fn follows_tier(pieces: [Piece], tiers: [Tier], index: Int) -> Bool {
+  require 0 <= index < tiers.size
+
+  every x: Rational {
+    if tiers[index].from.is_left_of(x) and not tier_end(tiers, index).is_left_of(x) {
+      value_in(pieces, x) == some(tiers[index].line.value_at(x))
+    }
+  }
+}
+
 // The same function on this stretch, with no value outside it.
 pub fn Piecewise.within(self, stretch: Stretch) -> Piecewise {
   claim every x: Rational {

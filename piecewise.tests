@@ -45,3 +45,26 @@ test "two pieces can't both own a breakpoint" {
 }
 
 expect Piecewise([]).at(Fraction(0)) is none
+
+fn flat_tier(from: Cut, value: Int) -> Tier { Tier { from, line: Line.flat(Fraction(value)) } }
+
+test "each tier lasts until the next one starts" {
+  tiers = [
+    flat_tier(below(0), 5),
+    flat_tier(below(2), 7),
+    flat_tier(above(2), 9),
+    flat_tier(above(4), 9),
+  ]
+  expect "{Piecewise.of_tiers(tiers)}" == "[0, 2): 5; [2, 2]: 7; (2, inf): 9"
+  expect Piecewise.of_tiers([]).pieces.is_empty()
+}
+
+test "tiers that are out of order are refused" {
+  third = flat_tier(each(above(2), below(2), :minus_infinity), 9)
+  expect Piecewise.of_tiers([
+    flat_tier(below(0), 5),
+    flat_tier(above(2), 7),
+    third,
+  ]) fails EmptyTier { index: 1 }
+  expect Piecewise.of_tiers([flat_tier(:plus_infinity, 1)]) fails EmptyTier { index: 0 }
+}
