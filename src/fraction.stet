@@ -75,6 +75,10 @@ pub fn Fraction.denominator(self) -> Integer {
 pub fn Fraction.add(self, other: Fraction) -> Fraction {
   claim result.value() == @value().plus(other.value())
 
+  if @small() is some(a) and other.small() is some(b) {
+    return reduced_ints(a.top * b.bottom + b.top * a.bottom, a.bottom * b.bottom)
+  }
+
   reduced(@top.mul(other.bottom).add(other.top.mul(@bottom)), @bottom.mul(other.bottom))
 }
 
@@ -92,6 +96,10 @@ pub fn Fraction.sub(self, other: Fraction) -> Fraction {
 
 pub fn Fraction.mul(self, other: Fraction) -> Fraction {
   claim result.value() == @value().times(other.value())
+
+  if @small() is some(a) and other.small() is some(b) {
+    return reduced_ints(a.top * b.top, a.bottom * b.bottom)
+  }
 
   reduced(@top.mul(other.top), @bottom.mul(other.bottom))
 }
@@ -115,7 +123,12 @@ pub fn Fraction.compare(self, other: Fraction) -> Int {
   claim (result == 0) == (@value() == other.value())
   claim (result > 0) == other.value().is_less(@value())
 
-  order = @top.mul(other.bottom).compare(other.top.mul(@bottom))
+  order = if @small() is some(a) and other.small() is some(b) {
+    (a.top * b.bottom - b.top * a.bottom).sign()
+  } else {
+    @top.mul(other.bottom).compare(other.top.mul(@bottom))
+  }
+
   proof if order == 0 { rational.lowest_terms_are_unique(@value(), other.value()) }
   order
 }
@@ -163,6 +176,45 @@ fn parse_unsigned(text: Str) -> Fraction? {
 // There's no limit on the digits, so that whatever was printed can be read back.
 fn parse_digits(digits: Str) -> Integer? {
   (try Nat.parse_decimal(digits, digits.size)).to_integer()
+}
+
+// Most fractions are small, and arithmetic on Ints is several times as fast as on Integers. Two
+// products of these still add up within an Int.
+type SmallInt = Int where -(1 << 31) < it < 1 << 31
+
+data Small { top: SmallInt, bottom: SmallInt }
+
+fn Fraction.small(self) -> Small? {
+  claim if result is some(small) {
+    small.top == @top.value() and small.bottom == @bottom.value()
+  }
+
+  Small { top: try SmallInt.of(try @top.to_int()), bottom: try SmallInt.of(try @bottom.to_int()) }
+}
+
+fn reduced_ints(top: Int, bottom: Int) -> Fraction {
+  require top > Int.min_value(), bottom > 0
+  claim result.value() == rational.of(top, bottom)
+
+  var common = top.abs(), rest = bottom
+  while rest > 0 {
+    invariant common >= 0
+      and rest >= 0
+      and rational.gcd(common, rest) == rational.gcd(max(top, -top), bottom)
+    invariant common > 0 or rest > 0
+    decreases rest
+
+    (common, rest) = (rest, common % rest)
+  }
+
+  size = top.abs() / common
+  (low_top, low_bottom) = (if top < 0 { -size } else { size }, bottom / common)
+  prove low_top == rational.of(top, bottom).top
+      and low_bottom == rational.of(top, bottom).bottom by {
+    unfold rational.of(top, bottom)
+  }
+
+  Fraction { top: Integer.from_int(low_top), bottom: Integer.from_int(low_bottom) }
 }
 
 fn reduced(top: Integer, bottom: Integer) -> Fraction {

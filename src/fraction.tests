@@ -34,3 +34,12 @@ test "the most negative Int has an opposite" {
 }
 
 expect Fraction(-3, 8).to_float() == -0.375
+
+test "arithmetic is the same on both sides of the limit for small fractions" {
+  (a, b) = (each(-1, 1) * ((1 << 31) + each(-1, 0)), (1 << 31) + each(-2, -1, 0))
+  (x, y) = (Fraction(a, b), Fraction(b, a.abs()))
+  (top, bottom) = (Integer.from_int(a), Integer.from_int(b))
+  sum = top.mul(top.abs()).add(bottom.mul(bottom))
+  expect x.add(y) == Fraction.of(sum, bottom.mul(top.abs()))
+  expect x.mul(y) == Fraction(a.sign()) and x.compare(y.neg()) == sum.sign()
+}
