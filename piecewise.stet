@@ -120,7 +120,6 @@ pub fn Piecewise.of_tiers(tiers: [Tier]) -> Piecewise fails EmptyTier {
 
   var pieces = List<Piece>()
   for index, tier in tiers {
-    invariant are_standard(pieces)
     invariant every i in 0..index {
       tiers[i].from.precedes(tier_end(tiers, i)) and follows_tier(pieces, tiers, i)
     }
@@ -182,7 +181,6 @@ pub fn Piecewise.add(self, other: Piecewise) -> Piecewise {
     spec earlier = out
     proof nothing_from_piece_on(@pieces, index)
     for done, part in parts {
-      invariant are_standard(out)
       invariant every x: Rational {
         value_in(out, x)
           == if value_in(parts[..done], x) is some(y) {
@@ -192,7 +190,6 @@ pub fn Piecewise.add(self, other: Piecewise) -> Piecewise {
           }
       }
 
-      proof nothing_from_piece_on(parts, done)
       push(edit out, Piece { stretch: part.stretch, line: piece.line.add(part.line) })
     }
   }
@@ -266,8 +263,6 @@ fn Piecewise.extreme(self, other: Piecewise, is_max: Bool) -> Piecewise {
       laws.identities(a.minus(b))
       prove difference.value_at(x) == some(a.minus(b))
       prove clamped.value_at(x) == some(if b.is_less(a) == is_max { a.minus(b) } else { whole(0) })
-    } else {
-      prove difference.value_at(x) is none and clamped.value_at(x) is none
     }
   }
 
@@ -324,7 +319,6 @@ pub fn Piecewise.compare(self, other: Piecewise) -> Comparison {
   }
 
   prove every x: Rational { comparison.places(x, @value_at(x), other.value_at(x)) } by {
-    prove difference.value_at(x) == difference_of(@value_at(x), other.value_at(x))
     if @value_at(x) is some(a) and other.value_at(x) is some(b) {
       laws.difference(a, b)
       prove negative.holds(a.minus(b)) == a.is_less(b)

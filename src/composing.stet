@@ -20,12 +20,10 @@ pub fn composed(outer: [Piece], inner: [Piece]) -> List<Piece> {
 
   var out = List<Piece>()
   for index, piece in inner {
-    invariant are_standard(out)
     invariant every x: Rational {
       value_in(out, x) == applied(outer, value_in(inner[..index], x))
     }
 
-    proof nothing_from_piece_on(inner, index)
     push_composed(edit out, outer, piece)
   }
 
@@ -96,7 +94,14 @@ fn push_composed(edit out: List<Piece>, outer: [Piece], inner: Piece) {
       prove if rises { part.stretch.from.is_left_of(y) } else { not part.stretch.to.is_left_of(y) }
     }
 
+    // The parts that are done grow by this one.
+    spec next = if rises { reached[..step + 1] } else { reached[reached.size - 1 - step..] }
     proof if not rises { one_more_on_the_left(reached, reached.size - 1 - step) }
+    prove every y: Rational {
+      value_in(next, y)
+        == if part.stretch.holds(y) { some(part.line.value_at(y)) } else { value_in(done, y) }
+    }
+
     push(edit out, Piece { stretch: inputs, line: part.line.compose(inner.line) })
   }
 }

@@ -112,7 +112,6 @@ pub fn Fraction.div(self, divisor: Fraction) -> Fraction? {
   quotient = try Fraction.of(@top.mul(divisor.bottom), @bottom.mul(divisor.top))
   spec (q, d) = (quotient.value(), divisor.value())
   proof rational.of_equal(q.top * d.top, q.bottom * d.bottom, @top.value(), @bottom.value())
-  proof rational.of_parts(@value())
   quotient
 }
 
@@ -201,7 +200,6 @@ fn reduced_ints(top: Int, bottom: Int) -> Fraction {
     invariant common >= 0
       and rest >= 0
       and rational.gcd(common, rest) == rational.gcd(max(top, -top), bottom)
-    invariant common > 0 or rest > 0
     decreases rest
 
     (common, rest) = (rest, common % rest)
@@ -209,10 +207,7 @@ fn reduced_ints(top: Int, bottom: Int) -> Fraction {
 
   size = top.abs() / common
   (low_top, low_bottom) = (if top < 0 { -size } else { size }, bottom / common)
-  prove low_top == rational.of(top, bottom).top
-      and low_bottom == rational.of(top, bottom).bottom by {
-    unfold rational.of(top, bottom)
-  }
+  prove low_top == rational.of(top, bottom).top and low_bottom == rational.of(top, bottom).bottom
 
   Fraction { top: Integer.from_int(low_top), bottom: Integer.from_int(low_bottom) }
 }

@@ -31,9 +31,6 @@ pub fn inverted(pieces: [Piece]) -> List<Piece> fails Repeated {
 
   var mirrors = List<Piece>()
   for index, piece in pieces {
-    invariant mirrors.size == index
-    invariant every done in 0..index { is_mirror(mirrors[done], pieces[done]) }
-
     mirror = mirrored(piece) else {
       proof flat_piece_repeats(pieces, index)
       fail Repeated { outputs: Stretch.point(piece.line.intercept) }
@@ -92,6 +89,8 @@ proof fn flat_piece_repeats(pieces: [Piece], index: Int) {
 
   piece = pieces[index]
   (a, b) = (piece.stretch.member(), another_number_between(piece.stretch.from, piece.stretch.to))
+
+  // Two different inputs are in the piece, and both give its one output.
   value_from_piece(pieces, index, a)
   value_from_piece(pieces, index, b)
   piece.line.flat_value(a)
@@ -107,7 +106,6 @@ proof fn overlap_repeats(pieces: [Piece], mirrors: [Piece], i: Int, j: Int) {
     (a, b) = (mirrors[i].line.value_at(y), mirrors[j].line.value_at(y))
     value_from_piece(pieces, i, a)
     value_from_piece(pieces, j, b)
-    prove a != b and value_in(pieces, a) == some(y) and value_in(pieces, b) == some(y)
   }
 }
 
@@ -117,12 +115,6 @@ proof fn mirrors_undo(pieces: [Piece], mirrors: [Piece], in_order: [Piece]) {
   require every mirror in mirrors { in_order.has(mirror) }
   require every mirror in in_order { mirrors.has(mirror) }
   claim undoes(in_order, pieces)
-
-  prove every i in 0..pieces.size {
-    any back in in_order { leads_back(back, pieces[i]) }
-  } by {
-    prove in_order.has(mirrors[i])
-  }
 
   all_lead_back(in_order, pieces)
   all_lead_back(pieces, in_order)
@@ -136,12 +128,5 @@ proof fn all_lead_back(backs: [Piece], forths: [Piece]) {
 
   claim every x: Rational {
     if value_in(forths, x) is some(y) { value_in(backs, y) == some(x) }
-  } by {
-    if value_in(forths, x) is some(y)
-        and forths.first_where(forth => forth.stretch.holds(x) and forth.line.value_at(x) == y)
-          is some(forth)
-        and backs.find_where(back => leads_back(back, forth)) is some(index) {
-      value_from_piece(backs, index, y)
-    }
   }
 }

@@ -21,7 +21,6 @@ pub proof fn identities(a: Rational) {
 pub proof fn plus_associates(a: Rational, b: Rational, c: Rational) {
   claim a.plus(b).plus(c) == a.plus(b.plus(c))
 
-  of_parts(a)
   of_parts(c)
   of_plus(a.top * b.bottom + b.top * a.bottom, a.bottom * b.bottom, c.top, c.bottom)
   of_plus(a.top, a.bottom, b.top * c.bottom + c.top * b.bottom, b.bottom * c.bottom)
@@ -31,7 +30,6 @@ pub proof fn times_associates(a: Rational, b: Rational, c: Rational) {
   claim a.times(b).times(c) == a.times(b.times(c))
 
   of_parts(a)
-  of_parts(c)
   of_times(a.top * b.top, a.bottom * b.bottom, c.top, c.bottom)
   of_times(a.top, a.bottom, b.top * c.top, b.bottom * c.bottom)
 }
@@ -49,9 +47,7 @@ pub proof fn times_distributes(a: Rational, b: Rational, c: Rational) {
 pub proof fn subtracting_undoes_adding(a: Rational, b: Rational) {
   claim a.plus(b).minus(b) == a and a.minus(b).plus(b) == a
 
-  plus_associates(a, b, b.negated())
   plus_associates(a, b.negated(), b)
-  plus_commutes(b, b.negated())
   identities(a)
   identities(b)
 }
@@ -66,7 +62,6 @@ pub proof fn plus_keeps_order(a: Rational, b: Rational, c: Rational) {
     b.top * c.bottom + c.top * b.bottom,
     b.bottom * c.bottom,
   )
-  scaling_keeps_order(a.top * b.bottom, b.top * a.bottom, c.bottom * c.bottom)
 }
 
 // The difference of two numbers leads from one to the other, and its sign says which is less.
@@ -76,10 +71,8 @@ pub proof fn difference(a: Rational, b: Rational) {
     and whole(0).is_less(a.minus(b)) == b.is_less(a)
 
   subtracting_undoes_adding(a, b)
-  plus_commutes(b, a.minus(b))
   identities(b)
   plus_keeps_order(a, b, b.negated())
-  plus_keeps_order(b, a, b.negated())
 }
 
 // Multiplying both sides by a positive number keeps their order, and a negative one reverses it.
@@ -103,20 +96,13 @@ pub proof fn times_and_order(factor: Rational, a: Rational, b: Rational) {
 proof fn of_order(a: Int, b: Int, c: Int, d: Int) {
   require b > 0, d > 0
   claim of(a, b).is_less(of(c, d)) == (a * d < c * b)
-
-  (x, y) = (of(a, b), of(c, d))
-  scaling_keeps_order(x.top * y.bottom, y.top * x.bottom, b * d)
-  scaling_keeps_order(a * d, c * b, x.bottom * y.bottom)
 }
 
 pub proof fn plus_regroups(a: Rational, b: Rational, c: Rational, d: Rational) {
   claim a.plus(b).plus(c.plus(d)) == a.plus(c).plus(b.plus(d))
 
-  plus_associates(a, b, c.plus(d))
   plus_associates(b, c, d)
-  plus_commutes(b, c)
   plus_associates(c, b, d)
-  plus_associates(a, c, b.plus(d))
 }
 
 // A number between two others, or that same number if they're equal.
@@ -194,6 +180,4 @@ proof fn gap_between_lines(a: Rational, b: Rational, c: Rational, d: Rational, x
   plus_keeps_order(gap.times(x).plus(b), d, c.times(x))
   plus_keeps_order(d, gap.times(x).plus(b), c.times(x))
   plus_commutes(c.times(x), d)
-  plus_commutes(c.times(x), gap.times(x).plus(b))
-  subtracting_undoes_adding(gap.times(x), b)
 }

@@ -115,12 +115,6 @@ pub fn Line.inverse(self) -> Line? {
   }
 
   proof laws.identities(@slope.value())
-  prove every y: Rational { @value_at(back.value_at(y)) == y } by {
-    back.order(y, @value_at(back.value_at(y)))
-  }
-
-  proof @order(whole(0), whole(1))
-  proof back.order(@value_at(whole(0)), @value_at(whole(1)))
 
   back
 }
@@ -180,7 +174,6 @@ pub proof fn Line.flat_value(self, x: Rational) {
   claim if @is_flat() { @value_at(x) == @intercept.value() }
 
   laws.identities(x)
-  laws.identities(@intercept.value())
 }
 
 // A line that rises keeps the order of its inputs, and one that falls reverses it.
@@ -195,7 +188,6 @@ pub proof fn Line.order(self, a: Rational, b: Rational) {
   laws.times_and_order(slope, a, b)
   laws.times_and_order(slope, b, a)
   laws.plus_keeps_order(slope.times(a), slope.times(b), @intercept.value())
-  laws.plus_keeps_order(slope.times(b), slope.times(a), @intercept.value())
 }
 
 pub proof fn Line.is_fixed_by_two_points(self, other: Line, x: Rational, y: Rational) {

@@ -122,12 +122,7 @@ pub fn standardized(pieces: [Piece]) -> List<Piece> {
   claim every x: Rational { value_in(result, x) == value_in(pieces, x) }
 
   var out = List<Piece>()
-  for index, piece in pieces {
-    invariant are_standard(out)
-    invariant every x: Rational { value_in(out, x) == value_in(pieces[..index], x) }
-
-    push(edit out, piece)
-  }
+  for piece in pieces { push(edit out, piece) }
 
   out
 }

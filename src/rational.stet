@@ -66,12 +66,7 @@ pub proof fn gcd_divides(a: Int, b: Int) {
   decreases b
   claim a % gcd(a, b) == 0 and b % gcd(a, b) == 0
 
-  if b > 0 {
-    gcd_divides(b, a % b)
-    common = gcd(a, b)
-    prove a == (a / b * (b / common) + a % b / common) * common
-    division_is_unique(a, common, a / b * (b / common) + a % b / common, 0)
-  }
+  if b > 0 { gcd_divides(b, a % b) }
 }
 
 proof fn gcd_scales(a: Int, b: Int, factor: Int) {
@@ -79,10 +74,7 @@ proof fn gcd_scales(a: Int, b: Int, factor: Int) {
   decreases b
   claim gcd(a * factor, b * factor) == gcd(a, b) * factor
 
-  if b > 0 {
-    division_is_unique(a * factor, b * factor, a / b, a % b * factor)
-    gcd_scales(b, a % b, factor)
-  }
+  if b > 0 { gcd_scales(b, a % b, factor) }
 }
 
 pub proof fn lowest_terms_are_unique(a: Rational, b: Rational) {
@@ -102,11 +94,7 @@ pub proof fn of_equal(a: Int, b: Int, c: Int, d: Int) {
   lowest_terms_are_unique(of(a, b), of(c, d))
 }
 
-pub proof fn of_parts(a: Rational) {
-  claim of(a.top, a.bottom) == a
-
-  lowest_terms_are_unique(of(a.top, a.bottom), a)
-}
+pub proof fn of_parts(a: Rational) { claim of(a.top, a.bottom) == a }
 
 pub proof fn of_plus(a: Int, b: Int, c: Int, d: Int) {
   require b > 0, d > 0
@@ -127,8 +115,6 @@ pub proof fn of_times(a: Int, b: Int, c: Int, d: Int) {
 pub proof fn of_lowest(top: Int, bottom: Int) {
   require is_lowest(top, bottom)
   claim of(top, bottom).top == top and of(top, bottom).bottom == bottom
-
-  of_parts(Rational { top, bottom })
 }
 
 proof fn order_is_total(a: Rational, b: Rational) {

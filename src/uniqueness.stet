@@ -18,18 +18,13 @@ pub proof fn standard_form_is_unique(a: [Piece], b: [Piece]) {
   if a.size > 0 { starts_no_earlier(a, b) }
   if b.size > 0 {
     starts_no_earlier(b, a)
+
+    // Neither first piece ends before the other, so they have the same stretch.
     ends_no_earlier(a, b)
     ends_no_earlier(b, a)
     same_line(a, b)
-    prove every x: Rational { value_in(a[1..], x) == value_in(b[1..], x) } by {
-      value_without_first(a, x)
-      value_without_first(b, x)
-    }
 
-    rest_is_standard(a)
-    rest_is_standard(b)
     standard_form_is_unique(a[1..], b[1..])
-    prove a == [a[0]] + a[1..] and b == [b[0]] + b[1..]
   }
 }
 
@@ -42,32 +37,9 @@ pub proof fn one_line_never_touches_itself(pieces: [Piece], line: Line) {
 
   claim every i in 1..pieces.size { pieces[i - 1].stretch.to.precedes(pieces[i].stretch.from) } by {
     (left, right) = (pieces[i - 1], pieces[i])
-    piece_is_on_line(pieces, i - 1, line)
-    piece_is_on_line(pieces, i, line)
     if left.stretch.to == right.stretch.from {
       break_is_needless(left, right, line, right.stretch.to)
     }
-  }
-}
-
-proof fn piece_is_on_line(pieces: [Piece], index: Int, line: Line) {
-  require are_standard(pieces), 0 <= index < pieces.size
-  require every x: Rational {
-    if value_in(pieces, x) is some(y) { y == line.value_at(x) }
-  }
-
-  claim agree_between(
-    pieces[index].line,
-    line,
-    pieces[index].stretch.from,
-    pieces[index].stretch.to,
-  )
-
-  piece = pieces[index]
-  prove every x: Rational {
-    if piece.stretch.holds(x) { piece.line.value_at(x) == line.value_at(x) }
-  } by {
-    value_from_piece(pieces, index, x)
   }
 }
 
@@ -79,9 +51,6 @@ proof fn starts_no_earlier(a: [Piece], b: [Piece]) {
   to = if b.size > 0 { leftmost(a[0].stretch.to, b[0].stretch.from) } else { a[0].stretch.to }
   x = number_between(a[0].stretch.from, to)
   value_from_piece(a, 0, x)
-  if b.size > 0 {
-    prove if a[0].stretch.from.precedes(to) { value_in(b, x) is none }
-  }
 }
 
 // If a's first piece ended earlier, both it and the next would follow b's first line, so the break
@@ -94,9 +63,10 @@ proof fn ends_no_earlier(a: [Piece], b: [Piece]) {
   if a[0].stretch.to.precedes(b[0].stretch.to) {
     next_piece_touches(a, b)
     end = leftmost(a[1].stretch.to, b[0].stretch.to)
+
+    // Both of a's pieces follow b's first line.
     shared_inputs_agree(a, b, 0, a[0].stretch.from, a[0].stretch.to)
     shared_inputs_agree(a, b, 1, a[1].stretch.from, end)
-    prove is_needed_break(a[0], a[1])
     break_is_needless(a[0], a[1], b[0].line, end)
   }
 }
@@ -109,7 +79,6 @@ proof fn next_piece_touches(a: [Piece], b: [Piece]) {
   to = if a.size > 1 { leftmost(b[0].stretch.to, a[1].stretch.from) } else { b[0].stretch.to }
   x = number_between(a[0].stretch.to, to)
   value_from_piece(b, 0, x)
-  prove if a[0].stretch.to.precedes(to) { value_in(a, x) is none }
 }
 
 proof fn break_is_needless(left: Piece, right: Piece, line: Line, end: Cut) {
@@ -120,10 +89,6 @@ proof fn break_is_needless(left: Piece, right: Piece, line: Line, end: Cut) {
 
   lines_are_equal(left.line, line, left.stretch.from, left.stretch.to)
   lines_are_equal(right.line, line, right.stretch.from, end)
-  if left.stretch.to is :just_below(x) | :just_above(x) {
-    prove left.line.value_at(x.value()) == line.value_at(x.value())
-    prove right.line.value_at(x.value()) == line.value_at(x.value())
-  }
 }
 
 proof fn same_line(a: [Piece], b: [Piece]) {
@@ -132,7 +97,6 @@ proof fn same_line(a: [Piece], b: [Piece]) {
   claim a[0].line == b[0].line
 
   stretch = a[0].stretch
-  shared_inputs_agree(a, b, 0, stretch.from, stretch.to)
   lines_are_equal(a[0].line, b[0].line, stretch.from, stretch.to)
   a[0].line.flat_value(stretch.member())
   b[0].line.flat_value(stretch.member())
@@ -149,15 +113,6 @@ proof fn shared_inputs_agree(a: [Piece], b: [Piece], index: Int, from: Cut, to: 
   require not from.precedes(a[index].stretch.from), not a[index].stretch.to.precedes(to)
   require not from.precedes(b[0].stretch.from), not b[0].stretch.to.precedes(to)
   claim agree_between(a[index].line, b[0].line, from, to)
-
-  prove every x: Rational {
-    if from.is_left_of(x) and not to.is_left_of(x) {
-      a[index].line.value_at(x) == b[0].line.value_at(x)
-    }
-  } by {
-    value_from_piece(a, index, x)
-    value_from_piece(b, 0, x)
-  }
 }
 
 // A stretch that isn't a point has a second number, and two points determine a line.
@@ -168,17 +123,6 @@ proof fn lines_are_equal(a: Line, b: Line, from: Cut, to: Cut) {
   if not (from is :just_below(x) and to == :just_above(x)) {
     a.is_fixed_by_two_points(b, number_between(from, to), another_number_between(from, to))
   }
-}
-
-proof fn value_without_first(pieces: [Piece], x: Rational) {
-  require are_standard(pieces), pieces.size > 0
-  claim value_in(pieces[1..], x)
-    == if pieces[0].stretch.holds(x) { none } else { value_in(pieces, x) }
-}
-
-proof fn rest_is_standard(pieces: [Piece]) {
-  require are_standard(pieces), pieces.size > 0
-  claim are_standard(pieces[1..])
 }
 
 spec fn leftmost(a: Cut, b: Cut) -> Cut {
