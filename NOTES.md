@@ -18,3 +18,13 @@
 6. An inverse takes each output back to its input. It's refused exactly when two inputs share an
    output, and then I'm shown a stretch where they do.
 7. The stretches where one function is lower than another hold every input where it is, and no other.
+
+## Other rules that a user would notice
+- An input that fits both of its neighbors' lines, as a corner does, goes to the left piece.
+- An input that fits neither neighbor is a piece by itself, with a flat line.
+- Two pieces that hold the same input are refused even if they agree on its value.
+- A stretch with no numbers in it, such as `[3, 3)`, is refused.
+- Blank text is the function that has no values.
+- `1/2 x` means half of x. A square bracket beside `inf` is read as a round one.
+- If outputs repeat in several places, a refused inverse names one: the leftmost flat piece if there
+  is one, and otherwise the lowest outputs that two pieces share.
