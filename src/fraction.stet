@@ -237,6 +237,7 @@ fn divided(number: Integer, divisor: Nat) -> Integer {
 // This is Euclid's algorithm. `Nat.gcd` has no claims, and `==` depends on the answer.
 fn common_divisor(first: Nat, second: Nat) -> Nat {
   claim result.value() == rational.gcd(first.value(), second.value())
+  claim terminates
 
   var a = copy first, b = copy second
   while a.div_rem(b) is some(division) {
