@@ -68,3 +68,5 @@ test "tiers that are out of order are refused" {
   ]) fails EmptyTier { index: 1 }
   expect Piecewise.of_tiers([flat_tier(:plus_infinity, 1)]) fails EmptyTier { index: 0 }
 }
+
+expect "{EmptyTier { index: 1 }}" == "tier 1, counting from 0, ends before it holds any input"

@@ -44,6 +44,7 @@ test reprinted_stretch {
   "[3, 3)"       => none
   "[2, 1]"       => none
   "(inf, inf)"   => none
+  "[0 1]"        => none
   "[0, 1"        => none
   "0, 1]"        => none
   "[0, 1,000]"   => none
