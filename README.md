@@ -91,9 +91,10 @@ up and down can multiply their numbers of pieces.
 
 ## What's proved
 
-These hold for every function and every rational input, in each call that returns. They rely on what
-Stet's `big` package and its sort claim of themselves.
+These hold for every function and every rational input. They rely on what Stet's `big` package and
+its standard library claim of themselves.
 
+- No call panics or runs forever, given enough memory and stack.
 - Fractions add, subtract, multiply, divide and compare exactly.
 - A function made from pieces or tiers gives the values described, and no others. Pieces are refused
   only if two overlap, and tiers only if one is empty.
@@ -107,8 +108,6 @@ Stet's `big` package and its sort claim of themselves.
 - The stretches from `compare` and `inputs_giving` hold exactly the inputs that they should. They're
   in order, and no two in a list touch.
 
-Parsing, printing, JSON and `to_float` are only tested. So is that the calls return at all: no index
-or sum in this package's own code can fail, but it has four `panic` calls for what should be
-impossible, such as a sort that leaves pieces out of order. `Fraction(n, 0)` is a caller's mistake,
-and is checked at run time. The tests also compare the operations with a plain model, on generated
+Parsing, printing, JSON and `to_float` are only tested. `Fraction(n, 0)` is a caller's mistake, and
+is checked at run time. The tests also compare the operations with a plain model, on generated
 functions.

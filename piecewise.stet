@@ -2,7 +2,8 @@
 
 pub module
 
-must only panic explicitly
+must not panic
+must terminate
 
 import ./src/arranging { are_apart }
 import ./src/composing

@@ -1,6 +1,8 @@
 // What must never happen to a caller, in terms of the calls that a caller makes. This file is only
 // here for its proofs, and the package's users can't import it.
 
+must not panic
+
 import ./piecewise { Fraction, Piecewise, Rational }
 import ./src/inverting { is_repeated }
 

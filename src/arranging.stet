@@ -1,6 +1,6 @@
 // Puts pieces in order, or finds two that overlap.
 
-must only panic explicitly
+must not panic
 
 import ./pieces { Piece, are_in_order }
 import ./rational { Rational }
@@ -48,7 +48,7 @@ pub fn left_to_right(pieces: [Piece]) -> List<Piece> fails Overlap {
 
     piece = pieces[index]
     if out.last() is some(last) and piece.stretch.from.is_before(last.stretch.to) {
-      shared = last.stretch.intersection(piece.stretch) else panic("the pieces are sorted")
+      shared = last.stretch.intersection(piece.stretch) else never
       previous = order[rank - 1]
       fail Overlap { first: min(previous, index), second: max(previous, index), shared }
     }
@@ -64,8 +64,50 @@ fn sorted_positions(pieces: [Piece]) -> List<Size> {
   claim every index in result { index < pieces.size }
   claim every index in 0..pieces.size { result.has(index) }
   claim result.all_distinct(index => index)
+  claim start_in_order(pieces, result)
 
   var order = List<Size>.filled_by(pieces.size, index => index)
   order.sort_with((a, b) => pieces[a].stretch.from.is_before(pieces[b].stretch.from))
+
+  // That has sorted them, but std only claims so for a comparison that can't run out of memory, and
+  // one of fractions can. This pass proves it, for one more comparison of each piece.
+  insertion_sort(edit order, pieces)
   order
+}
+
+fn insertion_sort(edit order: [Size], pieces: [Piece]) {
+  proved require every index in order { index < pieces.size }
+  claim is_permutation(order, old order)
+  claim start_in_order(pieces, order)
+
+  for rank in 0..order.size {
+    invariant is_permutation(order, old order)
+    invariant every index in order { index < pieces.size }
+    invariant start_in_order(pieces, order[..rank])
+
+    var at = rank
+    while at > 0 and pieces[order[at]].stretch.from.is_before(pieces[order[at - 1]].stretch.from) {
+      invariant 0 <= at <= rank and is_permutation(order, old order)
+      invariant every index in order { index < pieces.size }
+      invariant every j in 0..=rank {
+        every i in 0..j {
+          j == at or not pieces[order[j]].stretch.from.precedes(pieces[order[i]].stretch.from)
+        }
+      }
+
+      decreases at
+
+      order.swap(at - 1, at)
+      at -= 1
+    }
+  }
+}
+
+// These are positions of pieces, and none of those starts before an earlier one.
+spec fn start_in_order(pieces: [Piece], order: [Size]) -> Bool {
+  (every index in order { index < pieces.size }) and every j in 0..order.size {
+    every i in 0..j {
+      not pieces[order[j]].stretch.from.precedes(pieces[order[i]].stretch.from)
+    }
+  }
 }

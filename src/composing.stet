@@ -1,6 +1,6 @@
 // Feeds one list of pieces into another.
 
-must only panic explicitly
+must not panic
 
 import ./line { Line }
 import ./pieces {

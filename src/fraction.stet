@@ -1,6 +1,6 @@
 // Exact fractions of any size.
 
-must only panic explicitly
+must not panic
 
 import big { Integer, Nat }
 import ./rational { Rational }
@@ -37,8 +37,7 @@ pub fn Fraction.new(numerator: Int, denominator: Int = 1) -> Fraction {
   claim result.value().top * denominator == numerator * result.value().bottom
   claim if denominator == 1 { result.value() == rational.whole(numerator) }
 
-  made = Fraction.of(Integer.from_int(numerator), Integer.from_int(denominator))
-    else panic("the denominator isn't 0")
+  made = Fraction.of(Integer.from_int(numerator), Integer.from_int(denominator)) else never
   proof if denominator == 1 {
     rational.lowest_terms_are_unique(made.value(), rational.whole(numerator))
   }
@@ -230,7 +229,7 @@ fn divided(number: Integer, divisor: Nat) -> Integer {
       number.magnitude.value() / divisor.value()
     }
 
-  division = number.magnitude.div_rem(divisor) else panic("a common divisor is never 0")
+  division = number.magnitude.div_rem(divisor) else never
   Integer.from_sign_and_magnitude(number.negative, division.quotient)
 }
 

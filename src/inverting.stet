@@ -1,6 +1,6 @@
 // Swaps the inputs and outputs of a list of pieces.
 
-must only panic explicitly
+must not panic
 
 import ./arranging
 import ./line { Line }

@@ -1,6 +1,6 @@
 // Straight lines, which give each piece of a function its values.
 
-must only panic explicitly
+must not panic
 
 import ./fraction { Fraction }
 import ./laws

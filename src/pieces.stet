@@ -1,6 +1,6 @@
 // Lists of pieces in standard form, which is the one way that this package writes each function.
 
-must only panic explicitly
+must not panic
 
 import ./line { Line }
 import ./rational { Rational }
@@ -112,7 +112,7 @@ fn spanning(take from: Cut, take to: Cut) -> Stretch {
   proved require from.precedes(to)
   claim result.from == from and result.to == to
 
-  Stretch.between(from, to) else panic("a stretch that grows isn't empty")
+  Stretch.between(from, to) else never
 }
 
 // Rewrites pieces that are in order in standard form.

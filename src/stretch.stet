@@ -1,6 +1,6 @@
 // Stretches of the number line, and the cuts that they run between.
 
-must only panic explicitly
+must not panic
 
 import ./fraction { Fraction }
 import ./laws
