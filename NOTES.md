@@ -26,5 +26,6 @@
 - A stretch with no numbers in it, such as `[3, 3)`, is refused.
 - Blank text is the function that has no values.
 - `1/2 x` means half of x. A square bracket beside `inf` is read as a round one.
-- If outputs repeat in several places, a refused inverse names one: the leftmost flat piece if there
-  is one, and otherwise the lowest outputs that two pieces share.
+- If outputs repeat in several places, a refused inverse names one: the output of the leftmost flat
+  piece that holds more than one input, and if there's none, the lowest outputs that two pieces
+  share. It lists every input that gives them, from left to right.

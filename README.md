@@ -104,7 +104,8 @@ its standard library claim of themselves.
 - A composition gives exactly the value of applying its two functions in turn, even at jumps.
 - An inverse gives x for y exactly when the function gives y for x. In a refusal, each output named
   does come from two inputs, and the inputs named are exactly those that give these outputs. So a
-  function that only rises is never refused.
+  function that only rises is never refused. If outputs repeat in several places, the one that's
+  named is the one that NOTES.md says.
 - The stretches from `compare` and `inputs_giving` hold exactly the inputs that they should. They're
   in order, and no two in a list touch.
 

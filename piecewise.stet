@@ -8,7 +8,7 @@ must terminate
 import ./src/arranging { are_apart }
 import ./src/composing
 import ./src/fraction
-import ./src/inverting { is_repeated }
+import ./src/inverting { is_first_repeat, is_repeated }
 import ./src/laws
 import ./src/line
 import ./src/pieces as piece_lists {
@@ -372,6 +372,10 @@ pub fn Piecewise.inverse(self) -> Piecewise fails NotInvertible {
       and every x: Rational {
         covers(inputs, x) == (@value_at(x) is some(y) and outputs.holds(y))
       }
+  }
+
+  claim if fails NotInvertible { outputs, inputs } {
+    is_first_repeat(@pieces, outputs) and are_separate(inputs)
   }
 
   pieces = inverting.inverted(@pieces) catch repeated {

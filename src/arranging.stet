@@ -4,7 +4,7 @@ must not panic
 
 import ./pieces { Piece, are_in_order }
 import ./rational { Rational }
-import ./stretch { Stretch }
+import ./stretch { Cut, Stretch }
 
 // The pieces at these two positions, counting from 0, both hold the inputs in `shared`.
 pub data Overlap { first: Size, second: Size, shared: Stretch }
@@ -22,6 +22,17 @@ pub spec fn Overlap.is_in(self, pieces: [Piece]) -> Bool {
   }
 }
 
+// No input to the left of the cut is in two of the pieces.
+pub spec fn are_apart_below(pieces: [Piece], cut: Cut) -> Bool {
+  every i in 0..pieces.size {
+    every j in 0..pieces.size {
+      every x: Rational {
+        if pieces[i].stretch.holds(x) and pieces[j].stretch.holds(x) { i == j or cut.is_left_of(x) }
+      }
+    }
+  }
+}
+
 // No input is in two of the pieces.
 pub spec fn are_apart(pieces: [Piece]) -> Bool {
   every i in 0..pieces.size {
@@ -35,6 +46,7 @@ pub spec fn are_apart(pieces: [Piece]) -> Bool {
 
 pub fn left_to_right(pieces: [Piece]) -> List<Piece> fails Overlap {
   claim if fails overlap { overlap.is_in(pieces) } else { are_apart(pieces) }
+  claim if fails overlap { are_apart_below(pieces, overlap.shared.from) }
   claim if succeeds { are_in_order(result) }
   claim if succeeds {
     (every piece in pieces { result.has(piece) }) and every piece in result { pieces.has(piece) }

@@ -6,7 +6,7 @@ import ./arranging
 import ./line { Line }
 import ./pieces { Piece, are_in_order, value_from_piece, value_in }
 import ./rational { Rational }
-import ./stretch { Stretch, another_number_between }
+import ./stretch { Cut, Stretch, another_number_between }
 
 // Each of these outputs comes from more than one input.
 pub data Repeated { outputs: Stretch }
@@ -20,8 +20,40 @@ pub spec fn is_repeated(pieces: [Piece], y: Rational) -> Bool {
   }
 }
 
+// The piece gives one output for many inputs.
+pub spec fn is_plateau(piece: Piece) -> Bool {
+  piece.line.is_flat() and not piece.stretch.is_point()
+}
+
+// Which outputs a refusal names. It's the one output of the leftmost plateau. If there's no
+// plateau, it's all the outputs that some two pieces share, and no lower output is repeated.
+pub spec fn is_first_repeat(pieces: [Piece], outputs: Stretch) -> Bool {
+  if pieces.find_where(piece => is_plateau(piece)) is some(index) {
+    return every y: Rational {
+      outputs.holds(y) == (y == pieces[index].line.intercept.value())
+    }
+  }
+
+  (any j in 0..pieces.size {
+    any i in 0..j { share(pieces[i], pieces[j], outputs) }
+  })
+    and every y: Rational {
+      if is_repeated(pieces, y) { outputs.from.is_left_of(y) }
+    }
+}
+
+// These are exactly the outputs that both pieces give.
+pub spec fn share(a: Piece, b: Piece, outputs: Stretch) -> Bool {
+  every y: Rational { outputs.holds(y) == (gives(a, y) and gives(b, y)) }
+}
+
+pub spec fn gives(piece: Piece, y: Rational) -> Bool {
+  any x: Rational { piece.stretch.holds(x) and piece.line.value_at(x) == y }
+}
+
 pub fn inverted(pieces: [Piece]) -> List<Piece> fails Repeated {
   proved require are_in_order(pieces)
+  claim if fails Repeated { outputs } { is_first_repeat(pieces, outputs) }
   claim if succeeds { are_in_order(result) and undoes(result, pieces) }
   claim if fails Repeated { outputs } {
     every y: Rational {
@@ -31,6 +63,8 @@ pub fn inverted(pieces: [Piece]) -> List<Piece> fails Repeated {
 
   var mirrors = List<Piece>()
   for index, piece in pieces {
+    invariant every done in 0..index { not is_plateau(pieces[done]) }
+
     mirror = mirrored(piece) else {
       proof flat_piece_repeats(pieces, index)
       fail Repeated { outputs: Stretch.point(piece.line.intercept) }
@@ -41,6 +75,8 @@ pub fn inverted(pieces: [Piece]) -> List<Piece> fails Repeated {
 
   in_order = arranging.left_to_right(mirrors) catch overlap {
     proof overlap_repeats(pieces, mirrors, overlap.first, overlap.second)
+    prove share(pieces[overlap.first], pieces[overlap.second], overlap.shared)
+    proof nothing_repeats_below(pieces, mirrors, overlap.shared.from)
     fail Repeated { outputs: overlap.shared }
   }
 
@@ -50,7 +86,7 @@ pub fn inverted(pieces: [Piece]) -> List<Piece> fails Repeated {
 
 // The piece that undoes this one, or none if it gives one output for many inputs.
 fn mirrored(piece: Piece) -> Piece? {
-  claim (result is none) == (piece.line.is_flat() and not piece.stretch.is_point())
+  claim (result is none) == is_plateau(piece)
   claim if result is some(mirror) { is_mirror(mirror, piece) }
 
   if piece.stretch.only_number() is some(x) {
@@ -106,6 +142,15 @@ proof fn overlap_repeats(pieces: [Piece], mirrors: [Piece], i: Int, j: Int) {
     (a, b) = (mirrors[i].line.value_at(y), mirrors[j].line.value_at(y))
     value_from_piece(pieces, i, a)
     value_from_piece(pieces, j, b)
+  }
+}
+
+// Two inputs that share an output are in different pieces, whose mirrors both hold that output.
+proof fn nothing_repeats_below(pieces: [Piece], mirrors: [Piece], cut: Cut) {
+  require mirrors.size == pieces.size, arranging.are_apart_below(mirrors, cut)
+  require every i in 0..pieces.size { is_mirror(mirrors[i], pieces[i]) }
+  claim every y: Rational {
+    if is_repeated(pieces, y) { cut.is_left_of(y) }
   }
 }
 

@@ -24,6 +24,27 @@ test inverse_or_refusal {
   "[0, 1]: x; [2, 2]: 9; [3, 3]: 1/2"   => "the inputs in [1/2, 1/2] and [3, 3] share the output 1/2"
 }
 
+fn repeated_outputs(text: Str) -> Text {
+  function = Piecewise.parse(text)
+  _ = function.inverse() catch refusal { return "{refusal.outputs}" }
+  "inverted"
+}
+
+// Outputs repeat in several places in each of these.
+test repeated_outputs {
+  // The leftmost flat piece is named, though it's neither the lowest nor the highest.
+  "[0, 1]: 5; [2, 3]: 1; [4, 5]: 9"                         => "[5, 5]"
+  // A flat piece comes before outputs that repeat lower down and further left.
+  "[0, 1]: x; [2, 3]: x - 2; [4, 5]: 9"                     => "[9, 9]"
+  // A lone input has a flat line, but doesn't count as a flat piece.
+  "[-1, -1]: 9; [0, 1]: x; [2, 3]: x - 2; [4, 4]: 9"        => "[0, 1]"
+  // The lowest outputs are named, though they repeat furthest to the right.
+  "[0, 1]: x + 9; [2, 3]: x + 7; [4, 5]: -x; [6, 8]: 2 - x" => "[-5, -4]"
+  // 0 itself is lower than the outputs just above it.
+  "[0, 9]: x; (10, 12): x - 10; [20, 21]: x - 20"           => "[0, 1]"
+  "(-inf, 0): x; [0, 1): x - 5; [1, inf): -9 x"             => "(-inf, -9]"
+}
+
 test "an inverse undoes its function, and a refusal names real repeats" (sketch: Sketch) {
   (function, model) = (sketch.function(), sketch.model())
   back = function.inverse() catch refusal {
