@@ -3,6 +3,7 @@
 must not panic
 
 import big { Integer, Nat }
+import ./notation
 import ./rational { Rational }
 
 // A fraction in lowest terms, so `==` compares values. Its arithmetic never rounds or overflows.
@@ -50,6 +51,10 @@ pub fn Fraction.of(numerator: Integer, denominator: Integer) -> Fraction? {
   claim (result is none) == (denominator.value() == 0)
   claim if result is some(made) {
     made.value().top * denominator.value() == numerator.value() * made.value().bottom
+  }
+
+  claim if result is some(made) and denominator.value() > 0 {
+    made.value() == rational.of(numerator.value(), denominator.value())
   }
 
   if denominator.is_zero() { return none }
@@ -152,27 +157,47 @@ pub Fraction is Shown {
 }
 
 pub Fraction is FromText {
-  fn read(text: Str) -> Fraction? { Fraction.parse(text) }
+  fn read(text: Str) -> Fraction? {
+    claim value_of(result) == notation.number(text)
+
+    Fraction.parse(text)
+  }
 }
 
 // Reads a number such as 5, -2/3 or 0.15, which is exactly 3/20. Returns none for anything else.
 pub fn Fraction.parse(text: Str) -> Fraction? {
+  claim value_of(result) == notation.number(text)
+
   if text.strip_prefix("-") is some(rest) { return (try parse_unsigned(rest)).neg() }
   parse_unsigned(text.trim_prefix("+"))
 }
 
+pub spec fn value_of(fraction: Fraction?) -> Rational? { (try fraction).value() }
+
 fn parse_unsigned(text: Str) -> Fraction? {
+  claim value_of(result) == notation.unsigned_number(text)
+
   if text.cut('/') is (top, some(bottom)) {
     return Fraction.of(try parse_digits(top), try parse_digits(bottom))
   }
 
   (whole, after_point) = text.cut('.')
   places = after_point else ""
+  proof notation.without_point(whole, places)
+  proof rational.of_plus(
+    notation.digits_value(whole),
+    1,
+    notation.digits_value(places),
+    big.power(10, places.size),
+  )
   Fraction.of(try parse_digits(whole + places), Integer.from_int(10).pow(places.size))
 }
 
 // There's no limit on the digits, so that whatever was printed can be read back.
 fn parse_digits(digits: Str) -> Integer? {
+  claim (result is not none) == (digits.size > 0 and notation.are_digits(digits))
+  claim if result is some(number) { number.value() == notation.digits_value(digits) }
+
   (try Nat.parse_decimal(digits, digits.size)).to_integer()
 }
 

@@ -8,6 +8,22 @@ test "a number is whole, a fraction or an exact decimal" {
   expect "{Fraction(6, -4)} {Fraction(8, 2)}" == "-3/2 4"
 }
 
+expect "{Piecewise.parse("[0, 1000.001): 0.075 x + 0.0001")}"
+  == "[0, 1000001/1000): 3/40 x + 1/10000"
+
+type Digit = u8 where it <= 9
+
+// The last place is 1 to show that it's read, and the zeros put it beyond any Int or float.
+test "each decimal place is worth a tenth of the one before" (units: u32, first: [Digit]) {
+  var text = "{units}.", worth = Fraction(1), expected = Fraction(units)
+  for digit in first + List<Digit>.filled(25, 0) + [1] {
+    text.add("{digit}")
+    worth = worth.mul(Fraction(1, 10))
+    expected = expected.add(worth.mul(Fraction(digit)))
+    expect Fraction.parse(text) == expected and Fraction.parse("-{text}") == expected.neg()
+  }
+}
+
 test "anything else isn't a number" {
   text = each("", "-", ".", "1/0", "1/", "1/-2", "1.5/2", "1.2.3", "--1", "+-1", "1e3", "1 2", "½")
   expect Fraction.parse(text) is none
