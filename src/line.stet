@@ -4,6 +4,7 @@ must not panic
 
 import ./fraction { Fraction }
 import ./laws
+import ./notation
 import ./rational { Rational, whole }
 
 // The line that takes x to slope * x + intercept.
@@ -144,30 +145,61 @@ pub Line is Shown {
 // Reads a sum of numbers and multiples of x, such as "2/3 x - 1" or "4 + 0.15 * x". Returns none
 // for anything else.
 pub fn Line.parse(text: Str) -> Line? {
+  claim every x: Rational { value_of(result, x) == notation.formula_at(text, x) }
+
   formula = text.trim()
   var sum = Line.flat(Fraction(0)), start = 0
   for at, byte in formula.bytes {
+    invariant start == notation.last_term_start(formula.bytes[..at])
+    invariant every x: Rational {
+      some(sum.value_at(x)) == notation.sum_before(formula.bytes, start, x)
+    }
+
     if at > 0 and byte is '+' | '-' {
+      proof notation.last_term(formula.bytes[..at])
+      proof notation.bad_start_spoils_all(formula.bytes, at)
       sum = sum.add(try parse_term(try formula.slice(start, at)))
       start = at
     }
   }
 
+  proof notation.last_term(formula.bytes)
   sum.add(try parse_term(try formula.slice(start, formula.size)))
 }
 
+pub spec fn value_of(line: Line?, x: Rational) -> Rational? { (try line).value_at(x) }
+
 // Reads a term with its sign, such as "- 2 x", "x" or "+ 1/2".
 fn parse_term(term: Str) -> Line? {
-  sign = Fraction(if term.starts_with("-") { -1 } else { 1 })
-  unsigned = (term.strip_prefix("-") else term.trim_prefix("+")).trim()
-  factor = unsigned.strip_suffix("x") else return Line.flat(sign.mul(try Fraction.parse(unsigned)))
-  size = if factor.is_empty() {
-    Fraction(1)
-  } else {
-    try Fraction.parse(factor.trim().trim_suffix("*").trim())
+  claim every x: Rational { value_of(result, x) == notation.term_at(term, x) }
+
+  if term.strip_prefix("-") is some(rest) { return (try parse_unsigned_term(rest.trim())).neg() }
+  parse_unsigned_term(term.trim_prefix("+").trim())
+}
+
+fn parse_unsigned_term(term: Str) -> Line? {
+  claim every x: Rational { value_of(result, x) == notation.unsigned_term_at(term, x) }
+
+  factor = term.strip_suffix("x") else return Line.flat(try Fraction.parse(term))
+  prove every x: Rational { whole(1).times(x) == x } by { laws.identities(x) }
+  if factor.is_empty() { return Line.proportional(Fraction(1)) }
+  Line.proportional(try Fraction.parse(factor.trim().trim_suffix("*").trim()))
+}
+
+fn Line.neg(self) -> Line {
+  claim every x: Rational { result.value_at(x) == @value_at(x).negated() }
+
+  opposite = Line { slope: @slope.neg(), intercept: @intercept.neg() }
+  prove every x: Rational { opposite.value_at(x) == @value_at(x).negated() } by {
+    (a, b) = (@slope.value(), @intercept.value())
+    laws.times_distributes(whole(-1), a.times(x), b)
+    laws.times_associates(whole(-1), a, x)
+    laws.identities(a)
+    laws.identities(b)
+    laws.identities(@value_at(x))
   }
 
-  Line.proportional(sign.mul(size))
+  opposite
 }
 
 pub proof fn Line.flat_value(self, x: Rational) {

@@ -2,10 +2,13 @@
 // this, so it calls none of their code. Nothing here is ever compiled.
 
 import big
-import ./rational { Rational, of }
+import ./laws
+import ./rational { Rational, of, whole }
 
 // The number that text such as "5", "-2/3" or "0.075" stands for, or none if it isn't one.
 pub spec fn number(text: [u8]) -> Rational? {
+  opaque
+
   match text.first() {
     some('-') => (try unsigned_number(text[1..])).negated()
     some('+') => unsigned_number(text[1..])
@@ -44,4 +47,80 @@ pub proof fn without_point(units: [u8], places: [u8]) {
     == digits_value(units) * big.power(10, places.size) + digits_value(places)
 
   if places.size > 0 { without_point(units, places[..places.size - 1]) }
+}
+
+// What a formula such as "2/3 x - 1" gives for x, or none if it isn't a formula.
+pub spec fn formula_at(text: [u8], x: Rational) -> Rational? { sum_at(text.trim(), x) }
+
+// Each sign starts a new term, unless it comes first.
+pub spec fn sum_at(terms: [u8], x: Rational) -> Rational? {
+  opaque
+
+  decreases terms.size
+
+  start = last_term_start(terms)
+  if start == 0 { return term_at(terms, x) }
+  (try sum_at(terms[..start], x)).plus(try term_at(terms[start..], x))
+}
+
+pub spec fn last_term_start(terms: [u8]) -> Int {
+  claim result == 0 or (0 < result < terms.size and terms[result] is '+' | '-')
+  claim every i in result + 1..terms.size { terms[i] is not '+' | '-' }
+
+  if terms.size <= 1 { return 0 }
+  last = terms.size - 1
+  if terms[last] is '+' | '-' { last } else { last_term_start(terms[..last]) }
+}
+
+pub spec fn term_at(term: [u8], x: Rational) -> Rational? {
+  opaque
+
+  match term.first() {
+    some('-') => (try unsigned_term_at(term[1..].trim(), x)).negated()
+    some('+') => unsigned_term_at(term[1..].trim(), x)
+    else => unsigned_term_at(term.trim(), x)
+  }
+}
+
+// A term is like "5", "x", "5 x" or "5 * x".
+pub spec fn unsigned_term_at(term: [u8], x: Rational) -> Rational? {
+  opaque
+
+  if term.last() != some('x') { return number(term) }
+  if term.size == 1 { return x }
+  factor = term[..term.size - 1].trim()
+  (try number(
+    if factor.last() == some('*') { factor[..factor.size - 1].trim() } else { factor }
+  )).times(x)
+}
+
+// The sum of the terms that end by this position, which is 0 if there are none.
+pub spec fn sum_before(terms: [u8], end: Int, x: Rational) -> Rational? {
+  if 0 < end <= terms.size { sum_at(terms[..end], x) } else { whole(0) }
+}
+
+pub proof fn last_term(terms: [u8]) {
+  spec start = last_term_start(terms)
+  claim every x: Rational {
+    sum_at(terms, x)
+      == if (sum_before(terms, start, x), term_at(terms[start..], x)) is (some(a), some(b)) {
+        some(a.plus(b))
+      } else {
+        none
+      }
+  } by {
+    if term_at(terms, x) is some(only) { laws.identities(only) }
+  }
+}
+
+// If the terms before a sign can't be read, nor can the formula.
+pub proof fn bad_start_spoils_all(terms: [u8], at: Int) {
+  require 0 < at < terms.size, terms[at] is '+' | '-'
+  decreases terms.size
+  claim every x: Rational {
+    if sum_at(terms[..at], x) is none { sum_at(terms, x) is none }
+  }
+
+  start = last_term_start(terms)
+  if at < start { bad_start_spoils_all(terms[..start], at) }
 }

@@ -50,6 +50,31 @@ test reprinted_line {
   "2 y"          => none
 }
 
+type Spelling = number | spaced | joined | starred | bare_x
+type Term { is_negative: Bool, thousandths: u32, spelling: Spelling }
+
+test "a formula is the sum of its terms, however they're spelled" (first: Term, rest: [Term]) {
+  var text = "", slope = 0, intercept = 0
+  for term in [first] + rest {
+    number = "{term.thousandths / 1000}.{Int(term.thousandths % 1000).zero_pad(3)}"
+    text.add(if term.is_negative { " -" } else { "+ " })
+    text.add(match term.spelling {
+      :number => number
+      :spaced => "{number} x"
+      :joined => "{number}x"
+      :starred => "{number}\t* x "
+      :bare_x => "x"
+    })
+
+    size = if term.spelling is :bare_x { 1000 } else { Int(term.thousandths) }
+    amount = if term.is_negative { -size } else { size }
+    if term.spelling is :number { intercept += amount } else { slope += amount }
+  }
+
+  expect Line.parse(text)
+    == Line { slope: Fraction(slope, 1000), intercept: Fraction(intercept, 1000) }
+}
+
 fn reprinted_stretch(text: Str) -> Text? { "{try Stretch.parse(text)}" }
 
 test reprinted_stretch {
