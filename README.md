@@ -96,7 +96,7 @@ its standard library claim of themselves.
 
 - No call panics or runs forever, given enough memory and stack.
 - Fractions add, subtract, multiply, divide and compare exactly.
-- A number or a formula is read from text exactly, with every decimal place, and is refused only if
+- A number, a formula or a stretch is read from text exactly, and is refused only if
   it isn't one.
 - A function made from pieces or tiers gives the values described, and no others. Pieces are refused
   only if two overlap, and tiers only if one is empty.

@@ -124,3 +124,28 @@ pub proof fn bad_start_spoils_all(terms: [u8], at: Int) {
   start = last_term_start(terms)
   if at < start { bad_start_spoils_all(terms[..start], at) }
 }
+
+// Whether an interval such as "[0, 2.5)" holds x, or none if the text isn't an interval.
+pub spec fn interval_holds(text: [u8], x: Rational) -> Bool? {
+  opaque
+
+  (start, some(end)) = text.trim().cut(',') else return none
+  (some(opening), some(closing)) = (start.first(), end.last()) else return none
+  if opening is not '[' | '(' or closing is not ']' | ')' { return none }
+  from_low = try side_of(start[1..].trim(), x)
+  from_high = try side_of(end[..end.size - 1].trim(), x)
+
+  // A square bracket owns its end.
+  (from_low > 0 or (from_low == 0 and opening == '['))
+    and (from_high < 0 or (from_high == 0 and closing == ']'))
+}
+
+// -1, 0 or 1, as x is below, at or above this end of an interval.
+pub spec fn side_of(end: [u8], x: Rational) -> Int? {
+  opaque
+
+  if end == "-inf" { return 1 }
+  if end == "inf" or end == "+inf" { return -1 }
+  at = try number(end)
+  if x.is_less(at) { -1 } else if x == at { 0 } else { 1 }
+}

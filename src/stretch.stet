@@ -5,6 +5,7 @@ must not panic
 import ./fraction { Fraction }
 import ./laws
 import ./line { Line }
+import ./notation
 import ./rational { Rational, whole }
 
 // A place where the number line can be cut in two. A cut is never on a number, so it always says
@@ -213,6 +214,13 @@ fn end_text(cut: Cut) -> Text {
 // Reads an interval such as "[0, 2.5)" or "(-inf, 7]". Returns none for anything else, and for an
 // interval that holds no numbers.
 pub fn Stretch.parse(text: Str) -> Stretch? {
+  claim every x: Rational {
+    match result {
+      some(stretch) => notation.interval_holds(text, x) == some(stretch.holds(x))
+      none => notation.interval_holds(text, x) != some(true)
+    }
+  }
+
   (start, some(end)) = text.trim().cut(',') else return none
   from = if start.strip_prefix("[") is some(number) {
     try parse_cut(number, is_below: true)
@@ -230,6 +238,14 @@ pub fn Stretch.parse(text: Str) -> Stretch? {
 }
 
 fn parse_cut(text: Str, is_below: Bool) -> Cut? {
+  claim every x: Rational {
+    match notation.side_of(text.trim(), x) {
+      some(side) =>
+        result is some(cut) and cut.is_left_of(x) == (side > 0 or (side == 0 and is_below))
+      none => result is none
+    }
+  }
+
   match text.trim() {
     "-inf" => :minus_infinity
     "inf" | "+inf" => :plus_infinity
