@@ -96,8 +96,9 @@ its standard library claim of themselves.
 
 - No call panics or runs forever, given enough memory and stack.
 - Fractions add, subtract, multiply, divide and compare exactly.
-- A number, a formula or a stretch is read from text exactly, and is refused only if
-  it isn't one.
+- A function read from text gives the values that were written, to the last decimal place, and no
+  others. Text is refused only if a piece is malformed or empty, or two overlap. src/notation.stet
+  says what text means.
 - A function made from pieces or tiers gives the values described, and no others. Pieces are refused
   only if two overlap, and tiers only if one is empty.
 - Functions that agree everywhere have identical pieces.
@@ -111,6 +112,6 @@ its standard library claim of themselves.
 - The stretches from `compare` and `inputs_giving` hold exactly the inputs that they should. They're
   in order, and no two in a list touch.
 
-The rest of parsing, printing, JSON and `to_float` are only tested. `Fraction(n, 0)` is a caller's mistake, and
+Printing, JSON and `to_float` are only tested. `Fraction(n, 0)` is a caller's mistake, and
 is checked at run time. The tests also compare the operations with a plain model, on generated
 functions.

@@ -11,6 +11,7 @@ import ./src/fraction
 import ./src/inverting { is_first_repeat, is_repeated }
 import ./src/laws
 import ./src/line
+import ./src/notation
 import ./src/pieces as piece_lists {
   are_standard, clipped, nothing_from_piece_on, push, standardized, value_from_piece, value_in,
 }
@@ -388,11 +389,58 @@ pub fn Piecewise.inverse(self) -> Piecewise fails NotInvertible {
 // Reads pieces such as "[0, 100]: 0.5 x + 4; (100, inf): 0.3 x", with a semicolon or a line break
 // between them. A square bracket owns its end of a stretch, and a round one doesn't.
 pub fn Piecewise.parse(text: Str) -> Piecewise fails ParseError | Overlap {
-  entries = text.split_in(piece_separators).filter(entry => not entry.is_blank())
-  Piecewise(entries.map(entry => Piece.parse(entry)))
+  spec written = notation.entries(text)
+
+  claim succeeds == notation.is_function(text)
+  claim if succeeds { result.is_written_as(text) }
+  claim (fails ParseError(_)) == any entry in written { not notation.is_piece(entry) }
+  claim if fails Overlap { first, second, shared } {
+    first < second < written.size and every x: Rational {
+      shared.holds(x)
+        == (notation.piece_at(written[first], x) is not none
+          and notation.piece_at(written[second], x) is not none)
+    }
+  }
+
+  entries = split_entries(text)
+  pieces = entries.map(entry => Piece.parse(entry))
+  prove pieces.size == written.size
+  prove every i in 0..entries.size {
+    pieces[i].is_written_as(written[i]) and notation.is_piece(written[i])
+  }
+
+  Piecewise(pieces) catch overlap {
+    spec shared = overlap.shared.member()
+    prove notation.piece_at(written[overlap.first], shared) is not none
+    prove notation.piece_at(written[overlap.second], shared) is not none
+    fail overlap
+  }
 }
 
-const piece_separators = ascii_set(";\n")
+// The function gives the values that the pieces in this text do, and no others.
+pub spec fn Piecewise.is_written_as(self, text: [u8]) -> Bool {
+  every x: Rational {
+    every y: Rational {
+      (@value_at(x) == some(y))
+        == any entry in notation.entries(text) { notation.piece_at(entry, x) == some(y) }
+    }
+  }
+}
+
+fn split_entries(text: Str) -> List<Str> {
+  claim result == notation.entries(text)
+
+  parts = text.split('\n').list().flat_map(line => line.split(';').list())
+  prove parts == text.bytes.parts('\n').flat_map(line => line.parts(';'))
+  var entries = List<Str>()
+  for index, part in parts {
+    invariant entries == parts[..index].filter(entry => not notation.is_blank(entry))
+
+    if not part.is_blank() { entries.push(part) }
+  }
+
+  entries
+}
 
 // It prints on one line, as `parse` reads it.
 pub Piecewise is Shown {
@@ -402,6 +450,9 @@ pub Piecewise is Shown {
 // So JSON and other formats hold a function as its text.
 pub Piecewise is FromText {
   fn read(text: Str) -> Piecewise? {
+    claim (result is not none) == notation.is_function(text)
+    claim if result is some(function) { function.is_written_as(text) }
+
     Piecewise.parse(text) catch _ { return none }
   }
 }

@@ -149,3 +149,41 @@ pub spec fn side_of(end: [u8], x: Rational) -> Int? {
   at = try number(end)
   if x.is_less(at) { -1 } else if x == at { 0 } else { 1 }
 }
+
+// Whether the text is an interval that holds some number, a colon and a formula.
+pub spec fn is_piece(text: [u8]) -> Bool {
+  opaque
+
+  (interval, some(formula)) = text.cut(':') else return false
+  (any x: Rational { interval_holds(interval, x) == some(true) })
+    and every x: Rational { formula_at(formula, x) is not none }
+}
+
+// What a piece such as "[0, 5): 2 x + 1" gives for x, or none if it doesn't hold x.
+pub spec fn piece_at(text: [u8], x: Rational) -> Rational? {
+  opaque
+
+  (interval, some(formula)) = text.cut(':') else return none
+  if try interval_holds(interval, x) { formula_at(formula, x) } else { none }
+}
+
+// The text of each piece of a function.
+pub spec fn entries(text: [u8]) -> [[u8]] {
+  text.parts('\n').flat_map(line => line.parts(';')).filter(entry => not is_blank(entry))
+}
+
+// Each entry is a piece, and no input is in two of them.
+pub spec fn is_function(text: [u8]) -> Bool {
+  pieces = entries(text)
+  (every piece in pieces { is_piece(piece) }) and every j in 0..pieces.size {
+    every i in 0..j {
+      every x: Rational {
+        piece_at(pieces[i], x) is none or piece_at(pieces[j], x) is none
+      }
+    }
+  }
+}
+
+pub spec fn is_blank(text: [u8]) -> Bool {
+  every c in utf8_chars(text) { is_blank_char(c) }
+}

@@ -3,6 +3,7 @@
 must not panic
 
 import ./line { Line }
+import ./notation
 import ./rational { Rational }
 import ./stretch { Cut, Stretch, number_between }
 
@@ -29,10 +30,21 @@ pub ParseError is Shown {
 
 // Reads a stretch, a colon and a line.
 pub fn Piece.parse(text: Str) -> Piece fails ParseError {
+  claim succeeds == notation.is_piece(text)
+  claim if succeeds { result.is_written_as(text) }
+
   (inputs, some(formula)) = text.cut(':') else fail :no_colon(text.trim())
   stretch = Stretch.parse(inputs) else fail :bad_stretch(inputs.trim())
   line = Line.parse(formula) else fail :bad_line(formula.trim())
+  prove notation.interval_holds(inputs, stretch.member()) == some(true)
   Piece { stretch, line }
+}
+
+// The text holds the same inputs as this piece, and gives the same values for them.
+pub spec fn Piece.is_written_as(self, text: [u8]) -> Bool {
+  every x: Rational {
+    notation.piece_at(text, x) == if @stretch.holds(x) { some(@line.value_at(x)) } else { none }
+  }
 }
 
 // What the piece that holds x gives for it, or none if no piece holds it.

@@ -96,6 +96,19 @@ test "pieces are separated by semicolons or line breaks" {
   expect "{function}" == "[0, 100]: 1/2 x + 4; (100, inf): 3/10 x"
 }
 
+test "blank text is the function that has no values" {
+  expect Piecewise.parse(each("", " ", ";", "\r\n ;\t;\n")) == Piecewise([])
+}
+
+test "one bad piece is refused, however many good ones come before it" {
+  good = List.filled_by(each(0, 1, 300), i => "[{i}, {i + 1}): {i}\n").join("")
+  expect refusal("{good}[-1, 0): y") == `"y" isn't a line such as "2 x + 1"`
+}
+
+test "pieces that overlap are refused even if they agree, and blanks aren't counted" {
+  expect refusal(";[0, 2]: x\n\n[1, 3]: x") == "pieces 0 and 1, counting from 0, both hold [1, 2]"
+}
+
 test "a refusal names what couldn't be read" {
   expect refusal("[0, 1]: x; 2 x") == `"2 x" isn't a piece such as "[0, 5): 2 x + 1"`
   expect refusal("[1, 0]: x")
