@@ -5,6 +5,7 @@ must not panic
 import big { Integer, Nat }
 import ./notation
 import ./rational { Rational }
+import ./reading_back
 
 // A fraction in lowest terms, so `==` compares values. Its arithmetic never rounds or overflows.
 pub type Fraction { top: Integer, bottom: Integer }
@@ -152,6 +153,8 @@ pub fn Fraction.to_float(self) -> F64? { @top.divide_to_float(@bottom) }
 // It prints as 5 or -2/3.
 pub Fraction is Shown {
   fn text(self) -> Text {
+    claim result == reading_back.number_text(@value())
+
     if @bottom.to_int() == 1 { "{@top}" } else { "{@top}/{@bottom}" }
   }
 }

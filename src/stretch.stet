@@ -7,6 +7,7 @@ import ./laws
 import ./line { Line }
 import ./notation
 import ./rational { Rational, whole }
+import ./reading_back { has_no_separator, is_trimmed }
 
 // A place where the number line can be cut in two. A cut is never on a number, so it always says
 // which side owns one: `:just_below(x)` gives x to the right, and `:just_above(x)` to the left.
@@ -197,13 +198,30 @@ pub fn Stretch.image(self, line: Line) -> Stretch {
 // It prints as an interval, such as "[0, 5/2)" or "(7, inf)". A square bracket includes its end.
 pub Stretch is Shown {
   fn text(self) -> Text {
+    claim every x: Rational { notation.interval_holds(result, x) == some(@holds(x)) }
+    claim is_trimmed(result) and has_no_separator(result)
+
     opening = if @from is :just_below(_) { "[" } else { "(" }
     closing = if @to is :just_above(_) { "]" } else { ")" }
-    "{opening}{end_text(@from)}, {end_text(@to)}{closing}"
+    (low, high) = (end_text(@from), end_text(@to))
+    text = "{opening}{low}, {high}{closing}"
+    prove every x: Rational { notation.interval_holds(text, x) == some(@holds(x)) } by {
+      reading_back.interval_reads_back(text, opening[0], low, high, closing[0], x)
+    }
+
+    text
   }
 }
 
 fn end_text(cut: Cut) -> Text {
+  claim is_trimmed(result) and has_no_separator(result) and not result.bytes.has(',')
+  claim every x: Rational {
+    notation.side_of(result, x) is some(side)
+      and cut.is_left_of(x) == (side > 0 or (side == 0 and cut is :just_below(_)))
+      and (side != 0 or cut is :just_below(_) | :just_above(_))
+  }
+
+  proof if cut is :just_below(at) | :just_above(at) { reading_back.number_reads_back(at.value()) }
   match cut {
     :minus_infinity => "-inf"
     :just_below(x) | :just_above(x) => "{x}"
