@@ -112,6 +112,6 @@ its standard library claim of themselves.
 - The stretches from `compare` and `inputs_giving` hold exactly the inputs that they should. They're
   in order, and no two in a list touch.
 
-Printing a line or a function, JSON and `to_float` are only tested. `Fraction(n, 0)` is a caller's mistake, and
+Printing a whole function, JSON and `to_float` are only tested. `Fraction(n, 0)` is a caller's mistake, and
 is checked at run time. The tests also compare the operations with a plain model, on generated
 functions.

@@ -6,6 +6,7 @@ import ./fraction { Fraction }
 import ./laws
 import ./notation
 import ./rational { Rational, whole }
+import ./reading_back
 
 // The line that takes x to slope * x + intercept.
 pub data Line { slope: Fraction, intercept: Fraction }
@@ -123,6 +124,8 @@ pub fn Line.inverse(self) -> Line? {
 // It prints as "2/3 x - 1", "-x" or "5".
 pub Line is Shown {
   fn text(self) -> Text {
+    claim result == reading_back.formula_text(@slope.value(), @intercept.value())
+
     if @slope.sign() == 0 { return "{@intercept}" }
 
     factor = if @slope == Fraction(1) {

@@ -1,7 +1,9 @@
 // The proof that printed text means what it was printed from. Nothing here is ever compiled.
 
 import ./laws
-import ./notation { interval_holds, number, side_of }
+import ./notation {
+  formula_at, interval_holds, last_term_start, number, side_of, sum_at, term_at, unsigned_term_at,
+}
 import ./rational { Rational, whole }
 
 // How a number is printed.
@@ -70,4 +72,133 @@ pub proof fn interval_reads_back(
   (start, end) = ([opening] + low, " " + high + [closing])
   prove text.cut(',') == (start, some(end))
   prove start[1..] == low and end[..end.size - 1] == " " + high
+}
+
+// The text is one term, which gives this value for x whether or not a space follows it.
+pub spec fn is_term(text: [u8], x: Rational, value: Rational) -> Bool {
+  is_trimmed(text)
+    and (every i in 1..text.size { text[i] is not '+' | '-' })
+    and term_at(text, x) == some(value)
+    and term_at(text + " ", x) == some(value)
+}
+
+// A term that has no sign can be given any.
+proof fn signs_read_back(body: [u8], x: Rational, value: Rational) {
+  require is_trimmed(body), every c in body { c is not '+' | '-' }
+  require unsigned_term_at(body, x) == some(value)
+  claim is_term(body, x, value) and is_term("-" + body, x, value.negated())
+  claim term_at("+ " + body, x) == some(value) and term_at("- " + body, x) == some(value.negated())
+
+  trimming(body)
+  prove ("-" + body)[1..] == body and ("-" + body + " ")[1..] == body + " "
+  prove ("+ " + body)[1..] == " " + body and ("- " + body)[1..] == " " + body
+}
+
+spec fn size_of(n: Rational) -> Rational {
+  if n.top < 0 { n.negated() } else { n }
+}
+
+proof fn sign_and_size(n: Rational) {
+  claim number_text(n)
+    == if n.top < 0 { "-" + number_text(size_of(n)) } else { number_text(size_of(n)) }
+}
+
+pub proof fn constant_reads_back(n: Rational, x: Rational) {
+  claim is_term(number_text(n), x, n)
+
+  sign_and_size(n)
+  number_reads_back(size_of(n))
+  signs_read_back(number_text(size_of(n)), x, size_of(n))
+}
+
+// How a multiple of x is printed.
+pub spec fn multiple_text(slope: Rational) -> [u8] {
+  if slope == whole(1) {
+    "x"
+  } else if slope == whole(-1) {
+    "-x"
+  } else {
+    number_text(slope) + " x"
+  }
+}
+
+pub proof fn multiple_reads_back(slope: Rational, x: Rational) {
+  claim is_term(multiple_text(slope), x, slope.times(x))
+
+  size = size_of(slope)
+  laws.identities(x)
+  signs_read_back("x", x, x)
+  sign_and_size(slope)
+  number_reads_back(size)
+  trimming(number_text(size))
+  body = number_text(size) + " x"
+  prove body[..body.size - 1] == number_text(size) + " "
+  signs_read_back(body, x, size.times(x))
+  laws.times_associates(whole(-1), size, x)
+  laws.identities(size)
+  laws.identities(size.times(x))
+}
+
+pub proof fn one_term_reads_back(term: [u8], x: Rational, value: Rational) {
+  require is_term(term, x, value)
+  claim formula_at(term, x) == some(value)
+
+  trimming(term)
+}
+
+pub proof fn two_terms_read_back(
+  text: [u8],
+  first: [u8],
+  x: Rational,
+  value: Rational,
+  constant: Rational,
+) {
+  require is_term(first, x, value)
+  require text
+    == first + (if constant.top < 0 { " - " } else { " + " }) + number_text(size_of(constant))
+  claim formula_at(text, x) == some(value.plus(constant))
+
+  size = size_of(constant)
+  number_reads_back(size)
+  signs_read_back(number_text(size), x, size)
+  trimming(text)
+  start = first.size + 1
+  prove text[start] is '+' | '-'
+  prove last_term_start(text) == start
+  prove text[..start] == first + " "
+  prove last_term_start(first + " ") == 0
+  prove text[start..] == (if constant.top < 0 { "- " } else { "+ " }) + number_text(size)
+  prove sum_at(first + " ", x) == some(value)
+}
+
+// How a line is printed.
+pub spec fn formula_text(slope: Rational, intercept: Rational) -> [u8] {
+  if slope.top == 0 { return number_text(intercept) }
+  if intercept.top == 0 { return multiple_text(slope) }
+  multiple_text(slope)
+    + (if intercept.top < 0 { " - " } else { " + " })
+    + number_text(size_of(intercept))
+}
+
+pub proof fn formula_reads_back(slope: Rational, intercept: Rational, x: Rational) {
+  claim formula_at(formula_text(slope, intercept), x) == some(slope.times(x).plus(intercept))
+
+  multiple_reads_back(slope, x)
+  if slope.top == 0 {
+    laws.identities(x)
+    laws.identities(intercept)
+    constant_reads_back(intercept, x)
+    one_term_reads_back(number_text(intercept), x, intercept)
+  } else if intercept.top == 0 {
+    laws.identities(slope.times(x))
+    one_term_reads_back(multiple_text(slope), x, slope.times(x))
+  } else {
+    two_terms_read_back(
+      formula_text(slope, intercept),
+      multiple_text(slope),
+      x,
+      slope.times(x),
+      intercept,
+    )
+  }
 }
