@@ -101,6 +101,7 @@ its standard library claim of themselves.
   says what text means.
 - A function made from pieces or tiers gives the values described, and no others. Pieces are refused
   only if two overlap, and tiers only if one is empty.
+- A function or a fraction that's printed reads back the same.
 - Functions that agree everywhere have identical pieces.
 - `add`, `sub`, `scale`, `min`, `max` and `within` give the right value at every input, and have
   none anywhere else.
@@ -112,6 +113,6 @@ its standard library claim of themselves.
 - The stretches from `compare` and `inputs_giving` hold exactly the inputs that they should. They're
   in order, and no two in a list touch.
 
-Printing a whole function, JSON and `to_float` are only tested. `Fraction(n, 0)` is a caller's mistake, and
+JSON and `to_float` are only tested. `Fraction(n, 0)` is a caller's mistake, and
 is checked at run time. The tests also compare the operations with a plain model, on generated
 functions.

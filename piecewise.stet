@@ -16,6 +16,7 @@ import ./src/pieces as piece_lists {
   are_standard, clipped, nothing_from_piece_on, push, standardized, value_from_piece, value_in,
 }
 import ./src/rational { whole }
+import ./src/reading_back
 import ./src/stretch { are_separate, covers }
 import ./src/uniqueness
 
@@ -444,7 +445,15 @@ fn split_entries(text: Str) -> List<Str> {
 
 // It prints on one line, as `parse` reads it.
 pub Piecewise is Shown {
-  fn text(self) -> Text { @pieces.map(piece => "{piece}").join("; ") }
+  fn text(self) -> Text {
+    claim notation.is_function(result) and @is_written_as(result)
+
+    texts = @pieces.map(piece => piece.text())
+    text = texts.join("; ")
+    proof reading_back.entries_read_back(texts, text)
+    prove every i in 0..@pieces.size { @pieces[i].is_printed_as(notation.entries(text)[i]) }
+    text
+  }
 }
 
 // So JSON and other formats hold a function as its text.

@@ -5,6 +5,7 @@ must not panic
 
 import ./piecewise { Fraction, Piecewise, Rational }
 import ./src/inverting { is_repeated }
+import ./src/reading_back
 
 // A composition never differs from applying its two functions in turn.
 pub fn composing_is_applying_in_turn(outer: Piecewise, inner: Piecewise, x: Fraction) -> Bool {
@@ -40,6 +41,28 @@ pub fn inverse_never_guesses(f: Piecewise, y: Fraction) -> Bool {
   back = f.inverse() catch _ { return true }
   x = back.at(y) else return true
   f.at(x) == y
+}
+
+// A function that's saved as text is never refused, or changed, when it's read again.
+pub fn printing_loses_nothing(f: Piecewise) -> Bool {
+  claim result
+
+  back = Piecewise.parse("{f}") catch _ { return false }
+  prove every x: Rational { back.value_at(x) == f.value_at(x) } by {
+    if back.value_at(x) is some(y) { prove f.value_at(x) == some(y) }
+    if f.value_at(x) is some(y) { prove back.value_at(x) == some(y) }
+  }
+
+  proof back.equals_by_values(f)
+  back == f
+}
+
+// Nor is a number.
+pub fn printing_loses_no_digit(number: Fraction) -> Bool {
+  claim result
+
+  proof reading_back.number_reads_back(number.value())
+  Fraction.parse("{number}") == number
 }
 
 // A function that only rises is never refused an inverse.

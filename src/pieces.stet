@@ -5,6 +5,7 @@ must not panic
 import ./line { Line }
 import ./notation
 import ./rational { Rational }
+import ./reading_back
 import ./stretch { Cut, Stretch, number_between }
 
 // A line, and the inputs that it gives values for.
@@ -12,7 +13,26 @@ pub data Piece { stretch: Stretch, line: Line }
 
 // It prints as "[0, 5): 2 x + 1".
 pub Piece is Shown {
-  fn text(self) -> Text { "{@stretch}: {@line}" }
+  fn text(self) -> Text {
+    claim @is_printed_as(result)
+      and @is_printed_as(" " + result.bytes)
+      and reading_back.is_entry(result)
+
+    (interval, formula) = (@stretch.text(), @line.text())
+    text = "{interval}: {formula}"
+    prove every x: Rational { notation.formula_at(formula, x) == some(@line.value_at(x)) } by {
+      reading_back.formula_reads_back(@line.slope.value(), @line.intercept.value(), x)
+    }
+
+    prove notation.interval_holds(interval, @stretch.member()) == some(true)
+    proof reading_back.piece_reads_back(text, interval, formula)
+    proof reading_back.piece_reads_back(" " + text.bytes, interval, formula)
+    text
+  }
+}
+
+pub spec fn Piece.is_printed_as(self, text: [u8]) -> Bool {
+  notation.is_piece(text) and @is_written_as(text)
 }
 
 // The part of a piece's text that couldn't be read.

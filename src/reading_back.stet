@@ -2,7 +2,8 @@
 
 import ./laws
 import ./notation {
-  formula_at, interval_holds, last_term_start, number, side_of, sum_at, term_at, unsigned_term_at,
+  entries, is_blank, is_piece, piece_at, formula_at, interval_holds, last_term_start, number,
+  side_of, sum_at, term_at, unsigned_term_at,
 }
 import ./rational { Rational, whole }
 
@@ -173,6 +174,10 @@ pub proof fn two_terms_read_back(
 
 // How a line is printed.
 pub spec fn formula_text(slope: Rational, intercept: Rational) -> [u8] {
+  opaque
+
+  claim is_trimmed(result) and has_no_separator(result)
+
   if slope.top == 0 { return number_text(intercept) }
   if intercept.top == 0 { return multiple_text(slope) }
   multiple_text(slope)
@@ -201,4 +206,73 @@ pub proof fn formula_reads_back(slope: Rational, intercept: Rational, x: Rationa
       intercept,
     )
   }
+}
+
+// A piece's text is cut at its colon, and a space before it changes nothing.
+pub proof fn piece_reads_back(text: [u8], interval: [u8], formula: [u8]) {
+  require is_trimmed(interval), has_no_separator(interval), is_trimmed(formula)
+  require text == interval + ": " + formula or text == " " + interval + ": " + formula
+  claim text.cut(':') is (before, some(after)) and every x: Rational {
+    interval_holds(before, x) == interval_holds(interval, x)
+      and formula_at(after, x) == formula_at(formula, x)
+  }
+
+  trimming(interval)
+  trimming(formula)
+  before = if text == interval + ": " + formula { interval } else { " " + interval }
+  prove text.cut(':') == (before, some(" " + formula))
+}
+
+// The text can stand between two semicolons.
+pub spec fn is_entry(text: [u8]) -> Bool {
+  is_trimmed(text) and not text.has(';') and not text.has('\n')
+}
+
+// Joined texts are read as they were, but for the space after each semicolon.
+pub proof fn entries_read_back(texts: [Text], joined: [u8]) {
+  require every text in texts { is_entry(text) }
+  require joined == texts.join("; ")
+  claim are_read_as(texts, entries(joined))
+
+  joining_splits_back(texts, joined)
+  parts_one(joined, '\n')
+  parts = joined.parts(';')
+  prove joined.parts('\n').flat_map(line => line.parts(';')) == parts
+  if texts.size > 0 {
+    prove every i in 0..texts.size { not is_blank(parts[i]) } by { entry_is_not_blank(texts[i]) }
+    prove entries(joined) == parts
+  } else {
+    prove parts == [joined] and is_blank(joined)
+  }
+}
+
+pub spec fn are_read_as(texts: [Text], parts: [[u8]]) -> Bool {
+  parts.size == texts.size and every i in 0..texts.size {
+    parts[i] == if i == 0 { texts[i].bytes } else { " " + texts[i].bytes }
+  }
+}
+
+proof fn joining_splits_back(texts: [Text], joined: [u8]) {
+  require every text in texts { is_entry(text) }
+  require joined == texts.join("; ")
+  decreases texts.size
+  claim not joined.has('\n')
+  claim texts.size == 0 or are_read_as(texts, joined.parts(';'))
+
+  if texts.size == 1 { parts_one(joined, ';') }
+  if texts.size > 1 {
+    (earlier, last) = (texts[..texts.size - 1], " " + texts[texts.size - 1].bytes)
+    joining_splits_back(earlier, earlier.join("; "))
+    prove joined == earlier.join("; ").bytes + [';'] + last
+    parts_join(earlier.join("; "), ';', last)
+  }
+}
+
+proof fn entry_is_not_blank(text: [u8]) {
+  require is_trimmed(text)
+  claim not is_blank(text) and not is_blank(" " + text)
+
+  prove utf8_chars(text)[0] == text[0]
+  prove (" " + text)[1..] == text
+  prove utf8_chars(" " + text) == [32] + utf8_chars(text)
 }
