@@ -1,9 +1,13 @@
-// Runs each operation on functions of 100,000 pieces, checks some of its values, and prints its
-// time.
+// Runs the operations on functions of 100,000 pieces, checks some of their values, and prints their
+// times. It fails if one is so slow that it can't be taking n log n steps.
 
-import piecewise { Fraction, Line, Piecewise, Tier }
+import piecewise { Fraction, Line, NotInvertible, Piece, Piecewise, Stretch, Tier }
 
 const size = 100_000
+
+// Each takes under a second on a desktop, and would take minutes if it visited every pair of
+// pieces.
+const time_limit = 30s
 
 // A function that rises, with a jump at each of its breakpoints, which are `spacing` apart.
 fn staircase(spacing: Fraction) -> Piecewise {
@@ -20,12 +24,19 @@ fn staircase(spacing: Fraction) -> Piecewise {
 fn timed<T: Owned, E>(name: Str, work: fn() -> T fails E) -> T fails E {
   start = Clock.monotonic()
   answer = work()
-  Console.print("{name}: {(Clock.monotonic() - start).ms()} ms")
+  elapsed = Clock.monotonic() - start
+  Console.print("{name}: {elapsed.ms()} ms")
+  if elapsed > time_limit { panic("{name} took {elapsed}") }
   answer
 }
 
 fn value(function: Piecewise, x: Fraction) -> Fraction {
   function.at(x) else panic("no value at {x}")
+}
+
+fn refusal_of(function: Piecewise) -> NotInvertible {
+  _ = function.inverse() catch refusal { return refusal }
+  panic("it wasn't refused")
 }
 
 fn main() {
@@ -39,9 +50,23 @@ fn main() {
   text = timed("print", () => "{f}")
   if timed("parse", () => Piecewise.parse(text)) != f { panic("the text didn't read back") }
 
+  values = timed("at", () => List.filled_by(size, step => value(f, Fraction(7 * step, 3))))
+
+  // Its inverse has to reverse the pieces, which is the worst case for a sort.
+  falling = timed("scale", () => f.scale(Fraction(-1)))
+  falling_back = timed("inverse of a fall", () => falling.inverse())
+
+  // One more input repeats an output near the far end.
+  repeat = Piece { stretch: Stretch.point(Fraction(-1)), line: Line.flat(values[size - 1]) }
+  spoiled = Piecewise(f.pieces + [repeat])
+  refusal = timed("refused inverse", () => refusal_of(spoiled))
+  if refusal.inputs != [repeat.stretch, Stretch.point(Fraction(7 * (size - 1), 3))] {
+    panic("wrong refusal: {refusal}")
+  }
+
   for step in 0..size by 997 {
     x = Fraction(7 * step, 3)
-    (y, z) = (value(f, x), value(g, x))
+    (y, z) = (values[step], value(g, x))
     is_lower = y.compare(z) < 0
     if value(sum, x) != y.add(z) { panic("wrong sum at {x}") }
     if value(lower, x) != (if is_lower { y } else { z }) { panic("wrong minimum at {x}") }
@@ -51,5 +76,6 @@ fn main() {
 
     if value(both, x) != value(f, z) { panic("wrong composition at {x}") }
     if value(back, y) != x { panic("wrong inverse at {x}") }
+    if value(falling_back, y.neg()) != x { panic("wrong inverse of a fall at {x}") }
   }
 }
