@@ -111,6 +111,10 @@ pub EmptyTier is Shown {
 // the last never ends. The function has no value before the first.
 pub fn Piecewise.of_tiers(tiers: [Tier]) -> Piecewise fails EmptyTier {
   claim fails == any i in 0..tiers.size { not tiers[i].from.precedes(tier_end(tiers, i)) }
+  claim if fails EmptyTier { index } {
+    index < tiers.size and not tiers[index].from.precedes(tier_end(tiers, index))
+  }
+
   claim if succeeds {
     every x: Rational {
       (result.value_at(x) is not none) == (tiers.size > 0 and tiers[0].from.is_left_of(x))

@@ -116,30 +116,44 @@ pub fn Stretch.between(take from: Cut, take to: Cut) -> Stretch? {
 }
 
 // The whole number line.
-pub fn Stretch.everywhere() -> Stretch { Stretch { from: :minus_infinity, to: :plus_infinity } }
+pub fn Stretch.everywhere() -> Stretch {
+  claim every y: Rational { result.holds(y) }
+
+  Stretch { from: :minus_infinity, to: :plus_infinity }
+}
 
 // The numbers below x.
 pub fn Stretch.less_than(take x: Fraction) -> Stretch {
+  claim every y: Rational { result.holds(y) == y.is_less(x.value()) }
+
   Stretch { from: :minus_infinity, to: :just_below(x) }
 }
 
 // The numbers up to x, and x itself.
 pub fn Stretch.at_most(take x: Fraction) -> Stretch {
+  claim every y: Rational { result.holds(y) == (not x.value().is_less(y)) }
+
   Stretch { from: :minus_infinity, to: :just_above(x) }
 }
 
 // x, and the numbers above it.
 pub fn Stretch.at_least(take x: Fraction) -> Stretch {
+  claim every y: Rational { result.holds(y) == (not y.is_less(x.value())) }
+
   Stretch { from: :just_below(x), to: :plus_infinity }
 }
 
 // The numbers above x.
 pub fn Stretch.more_than(take x: Fraction) -> Stretch {
+  claim every y: Rational { result.holds(y) == x.value().is_less(y) }
+
   Stretch { from: :just_above(x), to: :plus_infinity }
 }
 
 // The stretch that holds only x.
 pub fn Stretch.point(x: Fraction) -> Stretch {
+  claim every y: Rational { result.holds(y) == (y == x.value()) }
+
   Stretch { from: :just_below(x), to: :just_above(x) }
 }
 

@@ -21,6 +21,20 @@ test "a stretch holds the numbers between its cuts, and is never empty" {
   expect (stretch.only_number() is not none) == (to == from + 1 and from % 2 == 1)
 }
 
+test "each named stretch owns the end that its name says" {
+  one = Fraction(1)
+  named = [
+    Stretch.less_than(one),
+    Stretch.at_most(one),
+    Stretch.point(one),
+    Stretch.at_least(one),
+    Stretch.more_than(one),
+    Stretch.everywhere(),
+  ]
+  expect named.map(stretch => "{stretch}").join(" ")
+    == "(-inf, 1) (-inf, 1] [1, 1] [1, inf) (1, inf) (-inf, inf)"
+}
+
 test "an intersection holds what both stretches do" {
   a = Stretch.between(cuts()[each(0..8)], cuts()[each(0..8)]) else return
   b = Stretch.between(cuts()[each(0..8)], cuts()[each(0..8)]) else return
