@@ -29,3 +29,4 @@
 - If outputs repeat in several places, a refused inverse names one: the output of the leftmost flat
   piece that holds more than one input, and if there's none, the lowest outputs that two pieces
   share. It lists every input that gives them, from left to right.
+- In JSON a fraction is a string, such as `"0.1"`. A bare number is refused.

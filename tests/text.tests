@@ -130,4 +130,18 @@ test "what's printed reads back, in JSON too" (sketch: Sketch) {
   expect json.decode<Tariff>(json.encode(tariff)) == tariff
 }
 
+// A round trip can't see a change that would leave saved files unreadable.
+test "JSON holds a function and a fraction as their text" {
+  tariff =
+    json.decode<Tariff>(`{"price": "[0, 2.5): 0.075 x; [2.5, inf): 4", "discount": "-0.125"}`)
+  expect json.encode(tariff) == `{"price":"[0, 5/2): 3/40 x; [5/2, inf): 4","discount":"-1/8"}`
+}
+
+test "JSON holds numbers of any length" {
+  long = Fraction.parse("0." + "3".repeat(6000)) else never
+  tariff = Tariff { price: Piecewise.straight(Line.proportional(long)), discount: long }
+  expect json.decode<Tariff>(json.encode(tariff)) == tariff
+}
+
 expect json.decode<Tariff>(`{"price": "[0, 1]: x; [0, 1]: 2", "discount": "0"}`) fails _
+expect json.decode<Tariff>(`{"price": "", "discount": 0.1}`) fails _
