@@ -48,11 +48,6 @@ pub fn printing_loses_nothing(f: Piecewise) -> Bool {
   claim result
 
   back = Piecewise.parse("{f}") catch _ { return false }
-  prove every x: Rational { back.value_at(x) == f.value_at(x) } by {
-    if back.value_at(x) is some(y) { prove f.value_at(x) == some(y) }
-    if f.value_at(x) is some(y) { prove back.value_at(x) == some(y) }
-  }
-
   proof back.equals_by_values(f)
   back == f
 }
@@ -71,7 +66,6 @@ pub fn is_invertible(f: Piecewise) -> Bool {
 
   _ = f.inverse() catch refusal {
     prove is_repeated(f.pieces, refusal.outputs.member())
-    proof rising_never_repeats(f, refusal.outputs.member())
     return false
   }
 
@@ -85,17 +79,5 @@ pub spec fn only_rises(f: Piecewise) -> Bool {
         low.is_less(high)
       }
     }
-  }
-}
-
-proof fn rising_never_repeats(f: Piecewise, y: Rational) {
-  claim if only_rises(f) { not is_repeated(f.pieces, y) }
-
-  prove every a: Rational {
-    every b: Rational {
-      if only_rises(f) and a != b and f.value_at(a) == some(y) { f.value_at(b) != some(y) }
-    }
-  } by {
-    prove a.is_less(b) or b.is_less(a)
   }
 }

@@ -93,14 +93,12 @@ fn insertion_sort(edit order: [Size], pieces: [Piece]) {
   claim start_in_order(pieces, order)
 
   for rank in 0..order.size {
-    invariant is_permutation(order, old order)
-    invariant every index in order { index < pieces.size }
+    // The positions before this one are sorted, and it sinks to its place among them.
     invariant start_in_order(pieces, order[..rank])
 
     var at = rank
     while at > 0 and pieces[order[at]].stretch.from.is_before(pieces[order[at - 1]].stretch.from) {
       invariant 0 <= at <= rank and is_permutation(order, old order)
-      invariant every index in order { index < pieces.size }
       invariant every j in 0..=rank {
         every i in 0..j {
           j == at or not pieces[order[j]].stretch.from.precedes(pieces[order[i]].stretch.from)

@@ -72,7 +72,6 @@ fn push_composed(edit out: List<Piece>, outer: [Piece], inner: Piece) {
   for step in 0..reached.size {
     spec done = if rises { reached[..step] } else { reached[reached.size - step..] }
 
-    invariant are_standard(out)
     invariant every x: Rational {
       value_in(out, x) == (value_in(done, inner.line.value_at(x)) else value_in(earlier, x))
     }
@@ -90,7 +89,6 @@ fn push_composed(edit out: List<Piece>, outer: [Piece], inner: Piece) {
       if inputs.from.is_left_of(x) { value_in(done, inner.line.value_at(x)) is none }
     } by {
       y = inner.line.value_at(x)
-      prove back.value_at(y) == x
       prove if rises { part.stretch.from.is_left_of(y) } else { not part.stretch.to.is_left_of(y) }
     }
 

@@ -39,12 +39,7 @@ pub fn Fraction.new(numerator: Int, denominator: Int = 1) -> Fraction {
   claim result.value().top * denominator == numerator * result.value().bottom
   claim if denominator == 1 { result.value() == rational.whole(numerator) }
 
-  made = Fraction.of(Integer.from_int(numerator), Integer.from_int(denominator)) else never
-  proof if denominator == 1 {
-    rational.lowest_terms_are_unique(made.value(), rational.whole(numerator))
-  }
-
-  made
+  Fraction.of(Integer.from_int(numerator), Integer.from_int(denominator)) else never
 }
 
 // Returns numerator / denominator, or none if the denominator is 0.

@@ -184,7 +184,6 @@ fn parse_unsigned_term(term: Str) -> Line? {
   claim every x: Rational { value_of(result, x) == notation.unsigned_term_at(term, x) }
 
   factor = term.strip_suffix("x") else return Line.flat(try Fraction.parse(term))
-  prove every x: Rational { whole(1).times(x) == x } by { laws.identities(x) }
   if factor.is_empty() { return Line.proportional(Fraction(1)) }
   Line.proportional(try Fraction.parse(factor.trim().trim_suffix("*").trim()))
 }

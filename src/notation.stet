@@ -108,8 +108,6 @@ pub proof fn last_term(terms: [u8]) {
       } else {
         none
       }
-  } by {
-    if term_at(terms, x) is some(only) { laws.identities(only) }
   }
 }
 

@@ -72,7 +72,6 @@ pub proof fn interval_reads_back(
   trimming(high)
   (start, end) = ([opening] + low, " " + high + [closing])
   prove text.cut(',') == (start, some(end))
-  prove start[1..] == low and end[..end.size - 1] == " " + high
 }
 
 // The text is one term, which gives this value for x whether or not a space follows it.
@@ -92,7 +91,6 @@ proof fn signs_read_back(body: [u8], x: Rational, value: Rational) {
 
   trimming(body)
   prove ("-" + body)[1..] == body and ("-" + body + " ")[1..] == body + " "
-  prove ("+ " + body)[1..] == " " + body and ("- " + body)[1..] == " " + body
 }
 
 spec fn size_of(n: Rational) -> Rational {
@@ -133,7 +131,6 @@ pub proof fn multiple_reads_back(slope: Rational, x: Rational) {
   number_reads_back(size)
   trimming(number_text(size))
   body = number_text(size) + " x"
-  prove body[..body.size - 1] == number_text(size) + " "
   signs_read_back(body, x, size.times(x))
   laws.times_associates(whole(-1), size, x)
   laws.identities(size)
@@ -143,8 +140,6 @@ pub proof fn multiple_reads_back(slope: Rational, x: Rational) {
 pub proof fn one_term_reads_back(term: [u8], x: Rational, value: Rational) {
   require is_term(term, x, value)
   claim formula_at(term, x) == some(value)
-
-  trimming(term)
 }
 
 pub proof fn two_terms_read_back(
@@ -165,9 +160,7 @@ pub proof fn two_terms_read_back(
   trimming(text)
   start = first.size + 1
   prove text[start] is '+' | '-'
-  prove last_term_start(text) == start
   prove text[..start] == first + " "
-  prove last_term_start(first + " ") == 0
   prove text[start..] == (if constant.top < 0 { "- " } else { "+ " }) + number_text(size)
   prove sum_at(first + " ", x) == some(value)
 }
@@ -241,8 +234,6 @@ pub proof fn entries_read_back(texts: [Text], joined: [u8]) {
   if texts.size > 0 {
     prove every i in 0..texts.size { not is_blank(parts[i]) } by { entry_is_not_blank(texts[i]) }
     prove entries(joined) == parts
-  } else {
-    prove parts == [joined] and is_blank(joined)
   }
 }
 
@@ -259,11 +250,9 @@ proof fn joining_splits_back(texts: [Text], joined: [u8]) {
   claim not joined.has('\n')
   claim texts.size == 0 or are_read_as(texts, joined.parts(';'))
 
-  if texts.size == 1 { parts_one(joined, ';') }
   if texts.size > 1 {
     (earlier, last) = (texts[..texts.size - 1], " " + texts[texts.size - 1].bytes)
     joining_splits_back(earlier, earlier.join("; "))
-    prove joined == earlier.join("; ").bytes + [';'] + last
     parts_join(earlier.join("; "), ';', last)
   }
 }
@@ -271,8 +260,4 @@ proof fn joining_splits_back(texts: [Text], joined: [u8]) {
 proof fn entry_is_not_blank(text: [u8]) {
   require is_trimmed(text)
   claim not is_blank(text) and not is_blank(" " + text)
-
-  prove utf8_chars(text)[0] == text[0]
-  prove (" " + text)[1..] == text
-  prove utf8_chars(" " + text) == [32] + utf8_chars(text)
 }

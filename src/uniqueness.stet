@@ -64,8 +64,10 @@ proof fn ends_no_earlier(a: [Piece], b: [Piece]) {
     next_piece_touches(a, b)
     end = leftmost(a[1].stretch.to, b[0].stretch.to)
 
-    // Both of a's pieces follow b's first line.
+    // a's first piece follows b's first line.
     shared_inputs_agree(a, b, 0, a[0].stretch.from, a[0].stretch.to)
+
+    // So does its second.
     shared_inputs_agree(a, b, 1, a[1].stretch.from, end)
     break_is_needless(a[0], a[1], b[0].line, end)
   }
