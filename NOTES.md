@@ -18,6 +18,8 @@
 6. An inverse takes each output back to its input. It's refused exactly when two inputs share an
    output, and then I'm shown a stretch where they do.
 7. The stretches where one function is lower than another hold every input where it is, and no other.
+8. What's printed or saved reads back the same.
+9. Every call ends, with an answer or a refusal. Only `Fraction(n, 0)` panics.
 
 ## Other rules that a user would notice
 - An input that fits both of its neighbors' lines, as a corner does, goes to the left piece.

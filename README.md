@@ -82,7 +82,9 @@ fn main() {
 | `f.inputs_giving(stretch)` | The stretches where f's value is in that stretch. |
 
 A function may have gaps. The inverse of one that jumps has no value for the outputs that were
-skipped. Functions and fractions print as they're parsed, and JSON holds them as that text.
+skipped. Functions and fractions print as they're parsed, and JSON holds them as that text. A
+fraction's `to_float()` is the one call that rounds. It gives the nearest F64, or none if that would
+be infinite.
 
 `at` is a binary search. The other calls take about n log n steps for n pieces in and out, or about
 a second at most for two functions of 100,000 pieces. There are no limits, so bound the size of text
@@ -94,7 +96,7 @@ up and down can multiply their numbers of pieces.
 These hold for every function and every rational input. They rely on what Stet's `big` package and
 its standard library claim of themselves.
 
-- No call panics or runs forever, given enough memory and stack.
+- No call runs forever, and none but `Fraction(n, 0)` panics, given enough memory and stack.
 - Fractions add, subtract, multiply, divide and compare exactly.
 - A function read from text gives the values that were written, to the last decimal place, and no
   others. Text is refused only if a piece is malformed or empty, or two overlap. src/notation.stet
@@ -108,11 +110,21 @@ its standard library claim of themselves.
 - A composition gives exactly the value of applying its two functions in turn, even at jumps.
 - An inverse gives x for y exactly when the function gives y for x. In a refusal, each output named
   does come from two inputs, and the inputs named are exactly those that give these outputs. So a
-  function that only rises is never refused. If outputs repeat in several places, the one that's
-  named is the one that NOTES.md says.
+  function that only rises is never refused. If outputs repeat in several places, it names the
+  output of the leftmost flat piece that holds more than one input, or else the lowest outputs that
+  two pieces share.
 - The stretches from `compare` and `inputs_giving` hold exactly the inputs that they should. They're
   in order, and no two in a list touch.
 
-JSON and `to_float` are only tested. `Fraction(n, 0)` is a caller's mistake, and
-is checked at run time. The tests also compare the operations with a plain model, on generated
-functions.
+The proofs stop here:
+
+- `Fraction(n, 0)` is a caller's mistake. It's checked at run time, and panics.
+- That `to_float` gives the nearest float is only tested, against exact arithmetic, with ties and
+  with numbers beyond both ends of the floats.
+- JSON uses the proved printing and parsing, but the trip through JSON itself is only tested.
+- The wording of refusals is only tested, and so is which part of the text a `ParseError` quotes.
+- Speed is only tested, loosely, on functions of 100,000 pieces. Nothing checks how much memory a
+  call takes.
+
+The tests also compare the operations with plain models, on generated functions. Some of those are
+small, and some have dozens of pieces and numbers beyond 64 bits.

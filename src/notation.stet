@@ -2,7 +2,6 @@
 // this, so it calls none of their code. Nothing here is ever compiled.
 
 import big
-import ./laws
 import ./rational { Rational, of, whole }
 
 // The number that text such as "5", "-2/3" or "0.075" stands for, or none if it isn't one.
@@ -63,6 +62,7 @@ pub spec fn sum_at(terms: [u8], x: Rational) -> Rational? {
   (try sum_at(terms[..start], x)).plus(try term_at(terms[start..], x))
 }
 
+// Where the last sign is, or 0 if there's none.
 pub spec fn last_term_start(terms: [u8]) -> Int {
   claim result == 0 or (0 < result < terms.size and terms[result] is '+' | '-')
   claim every i in result + 1..terms.size { terms[i] is not '+' | '-' }
@@ -72,6 +72,7 @@ pub spec fn last_term_start(terms: [u8]) -> Int {
   if terms[last] is '+' | '-' { last } else { last_term_start(terms[..last]) }
 }
 
+// What one term gives for x. A space may follow its sign.
 pub spec fn term_at(term: [u8], x: Rational) -> Rational? {
   opaque
 
@@ -99,6 +100,7 @@ pub spec fn sum_before(terms: [u8], end: Int, x: Rational) -> Rational? {
   if 0 < end <= terms.size { sum_at(terms[..end], x) } else { whole(0) }
 }
 
+// A sum is its earlier terms plus its last, even if that's its only one.
 pub proof fn last_term(terms: [u8]) {
   spec start = last_term_start(terms)
   claim every x: Rational {
