@@ -1,12 +1,14 @@
 // Runs the operations on functions of 100,000 pieces, checks some of their values, and prints their
-// times. It fails if one is so slow that it can't be taking n log n steps.
+// times. It fails if one is so slow that it can't be taking n log n steps. Then it does the same
+// for numbers of thousands of digits, whose cost mustn't grow with the cube of their length.
 
+import big { Integer }
 import piecewise { Fraction, Line, NotInvertible, Piece, Piecewise, Stretch, Tier }
 
 const size = 100_000
 
 // Each takes under a second on a desktop, and would take minutes if it visited every pair of
-// pieces.
+// pieces, or reduced a long fraction from scratch at every step.
 const time_limit = 30s
 
 // A function that rises, with a jump at each of its breakpoints, which are `spacing` apart.
@@ -39,7 +41,7 @@ fn refusal_of(function: Piecewise) -> NotInvertible {
   panic("it wasn't refused")
 }
 
-fn main() {
+fn try_many_pieces() {
   f = timed("of_tiers", () => staircase(Fraction(7, 3)))
   g = staircase(Fraction(12, 5))
   sum = timed("add", () => f.add(g))
@@ -78,4 +80,27 @@ fn main() {
     if value(back, y) != x { panic("wrong inverse at {x}") }
     if value(falling_back, y.neg()) != x { panic("wrong inverse of a fall at {x}") }
   }
+}
+
+fn try_long_numbers() {
+  // This is 26 KB of text.
+  long = "0.{Integer.from_int(3).pow(30_000)}"
+  text = "[0, 1]: {long}" + "+1".repeat(6000)
+  sum = timed("parse a long formula", () => Piecewise.parse(text))
+  if sum != Piecewise.parse("[0, 1]: {long} + 6000") { panic("wrong sum of a long formula") }
+
+  // Each day adds interest and takes a fee, which cancel out for a balance of 10,000.
+  day = Piecewise.parse("(-inf, inf): 1.0003 x - 3")
+  decade = timed("compose ten years of days", () => {
+    var total = copy day
+    for _ in 1..3650 { total = day.compose(total) }
+    total
+  })
+
+  if value(decade, Fraction(10_000)) != Fraction(10_000) { panic("wrong balance") }
+}
+
+fn main() {
+  try_many_pieces()
+  try_long_numbers()
 }
