@@ -1,8 +1,14 @@
 // Exact fractions of any size.
+//
+// Euclid's algorithm takes the square of the digits for two long numbers, but is linear if one is
+// short. So arithmetic looks for common factors between its operands, and never reduces a whole
+// long answer.
 
 must not panic
 
 import big { Integer, Nat }
+import ./laws
+import ./lowest_terms
 import ./notation
 import ./rational { Rational }
 import ./reading_back
@@ -79,7 +85,18 @@ pub fn Fraction.add(self, other: Fraction) -> Fraction {
     return reduced_ints(a.top * b.bottom + b.top * a.bottom, a.bottom * b.bottom)
   }
 
-  reduced(@top.mul(other.bottom).add(other.top.mul(@bottom)), @bottom.mul(other.bottom))
+  // Only a factor that the two denominators share can cancel.
+  common = common_divisor(@bottom.magnitude, other.bottom.magnitude)
+  (own_rest, other_rest) = (divided(@bottom, common), divided(other.bottom, common))
+  part = reduced(@top.mul(other_rest).add(other.top.mul(own_rest)), common.to_integer())
+  proof lowest_terms.sum(
+    @value(),
+    other.value(),
+    own_rest.value(),
+    other_rest.value(),
+    part.value(),
+  )
+  Fraction { top: part.top, bottom: part.bottom.mul(own_rest).mul(other_rest) }
 }
 
 pub fn Fraction.neg(self) -> Fraction {
@@ -101,7 +118,10 @@ pub fn Fraction.mul(self, other: Fraction) -> Fraction {
     return reduced_ints(a.top * b.top, a.bottom * b.bottom)
   }
 
-  reduced(@top.mul(other.top), @bottom.mul(other.bottom))
+  // Each numerator can only cancel with the other's denominator.
+  (first, second) = (reduced(@top, other.bottom), reduced(other.top, @bottom))
+  proof lowest_terms.product(@value(), other.value(), first.value(), second.value())
+  Fraction { top: first.top.mul(second.top), bottom: first.bottom.mul(second.bottom) }
 }
 
 // Returns the quotient, or none if the divisor is 0.
@@ -109,10 +129,20 @@ pub fn Fraction.div(self, divisor: Fraction) -> Fraction? {
   claim (result is none) == (divisor.value() == rational.whole(0))
   claim if result is some(quotient) { quotient.value().times(divisor.value()) == @value() }
 
-  quotient = try Fraction.of(@top.mul(divisor.bottom), @bottom.mul(divisor.top))
-  spec (q, d) = (quotient.value(), divisor.value())
-  proof rational.of_equal(q.top * d.top, q.bottom * d.bottom, @top.value(), @bottom.value())
-  quotient
+  flipped = try divisor.reciprocal()
+  proof laws.times_associates(@value(), flipped.value(), divisor.value())
+  proof laws.times_commutes(@value(), rational.whole(1))
+  proof laws.identities(@value())
+  @mul(flipped)
+}
+
+fn Fraction.reciprocal(self) -> Fraction? {
+  claim (result is none) == (@value() == rational.whole(0))
+  claim if result is some(flipped) { flipped.value().times(@value()) == rational.whole(1) }
+
+  if @top.is_zero() { return none }
+  proof lowest_terms.reciprocal(@value())
+  Fraction { top: if @top.negative { @bottom.neg() } else { @bottom }, bottom: @top.abs() }
 }
 
 // Returns -1, 0 or 1, as this is less than, equal to or greater than the other.
