@@ -3,7 +3,7 @@
 // Each step of `big` allocates its answer, so bytes measure that work without a clock.
 
 import big { Integer }
-import piecewise { Fraction, Line, Piecewise }
+import piecewise { Fraction, Line, Piecewise, Stretch }
 import sim
 
 // A fraction whose numerator and denominator each have about this many bytes.
@@ -35,5 +35,17 @@ test "so does combining functions, if only one of their numbers is long" (slope:
     for (f, g) in [(long, short), (short, long)] {
       _ = (f.add(g), f.sub(g), f.compose(g), f.scale(Fraction(3, 7)), f.at(Fraction(5, 2)))
     }
+  })
+}
+
+// This is each step of a chain such as compound interest.
+test "so does composing a long line that crosses no breakpoint" (slope: i8, height: i8) {
+  short = Line { slope: Fraction(slope, 6), intercept: Fraction(height, 35) }
+  outer = Piecewise.straight(short).within(Stretch.at_least(Fraction(0)))
+  direction = each(-1, 0, 1)
+  inputs = if direction < 0 { Stretch.at_most(Fraction(0)) } else { Stretch.at_least(Fraction(0)) }
+  expect_linear(number => {
+    long = Line { slope: number.mul(Fraction(direction)), intercept: number.add(Fraction(1)) }
+    _ = outer.compose(Piecewise.straight(long).within(inputs))
   })
 }
