@@ -47,24 +47,41 @@ fn push_composed(edit out: List<Piece>, outer: [Piece], inner: Piece) {
       }
   }
 
-  reached = clipped(outer, inner.stretch.image(inner.line))
-  back = inner.line.inverse() else {
-    // A flat piece has one output, so it reaches at most one outer piece.
-    prove every x: Rational { inner.line.value_at(x) == inner.line.intercept.value() } by {
-      inner.line.flat_value(x)
+  outputs = inner.stretch.image(inner.line)
+  reached = clipped(outer, outputs)
+  prove every x: Rational {
+    if inner.stretch.holds(x) { outputs.holds(inner.line.value_at(x)) }
+  } by {
+    inner.line.flat_value(x)
+  }
+
+  // A piece that lands inside one outer piece keeps its stretch. Working that out again from the
+  // inverse would take the square of the line's digits, at each step of a chain.
+  first = reached.first() else return
+  if first.stretch == outputs {
+    prove every y: Rational {
+      if outputs.holds(y) { value_in(outer, y) == some(first.line.value_at(y)) }
+    } by {
+      pieces.value_from_piece(reached, 0, y)
     }
 
-    if reached.first() is some(part) {
-      prove part.stretch.holds(inner.line.intercept.value()) by {
-        prove value_in(reached, part.stretch.member()) is not none
-      }
-
-      proof pieces.value_from_piece(reached, 0, inner.line.intercept.value())
-      push(edit out, Piece { stretch: inner.stretch, line: part.line.compose(inner.line) })
-    }
-
+    push(edit out, Piece { stretch: inner.stretch, line: first.line.compose(inner.line) })
     return
   }
+
+  // A flat piece has one output, so it was either inside an outer piece or in a gap.
+  prove every y: Rational {
+    if first.stretch.holds(y) { outputs.holds(y) }
+  } by {
+    pieces.value_from_piece(reached, 0, y)
+  }
+
+  proof if inner.line.is_flat() {
+    prove outputs.holds(first.stretch.member())
+    first.stretch.equals_by_members(outputs)
+  }
+
+  back = inner.line.inverse() else never
 
   // A piece that falls meets the outer pieces from right to left.
   rises = inner.line.slope.sign() > 0

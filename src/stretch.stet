@@ -344,6 +344,28 @@ pub proof fn Stretch.starts_inside(self, outer: Stretch) {
   prove if @holds(x) { outer.holds(x) }
 }
 
+proof fn Stretch.ends_inside(self, outer: Stretch) {
+  require every x: Rational {
+    if @holds(x) { outer.holds(x) }
+  }
+
+  claim not outer.to.precedes(@to)
+
+  x = number_between(if outer.to.precedes(@from) { @from } else { outer.to }, @to)
+  prove if @holds(x) { outer.holds(x) }
+}
+
+// Two stretches that hold the same numbers are `==`.
+pub proof fn Stretch.equals_by_members(self, other: Stretch) {
+  require every x: Rational { @holds(x) == other.holds(x) }
+  claim self == other
+
+  @starts_inside(other)
+  other.starts_inside(self)
+  @ends_inside(other)
+  other.ends_inside(self)
+}
+
 proof fn cuts_are_ordered(a: Cut, b: Cut) {
   about a.precedes(b)
   claim a.precedes(b) == (a != b and not b.precedes(a))
