@@ -98,7 +98,7 @@ pub fn Piecewise.new(pieces: [Piece]) -> Piecewise fails Overlap {
 // `:just_above(x)` leaves it in the one before.
 pub data Tier { from: Cut, line: Line }
 
-// The tier at this position, counting from 0, doesn't start before the next one does.
+// The tier at this position, counting from 0, is the first that doesn't start before the next does.
 pub data EmptyTier { index: Size }
 
 pub EmptyTier is Shown {
@@ -112,7 +112,9 @@ pub EmptyTier is Shown {
 pub fn Piecewise.of_tiers(tiers: [Tier]) -> Piecewise fails EmptyTier {
   claim fails == any i in 0..tiers.size { not tiers[i].from.precedes(tier_end(tiers, i)) }
   claim if fails EmptyTier { index } {
-    index < tiers.size and not tiers[index].from.precedes(tier_end(tiers, index))
+    index < tiers.size
+      and not tiers[index].from.precedes(tier_end(tiers, index))
+      and every i in 0..index { tiers[i].from.precedes(tier_end(tiers, i)) }
   }
 
   claim if succeeds {

@@ -69,4 +69,9 @@ test "tiers that are out of order are refused" {
   expect Piecewise.of_tiers([flat_tier(:plus_infinity, 1)]) fails EmptyTier { index: 0 }
 }
 
+test "the first of several empty tiers is named" {
+  tiers = [flat_tier(below(2), 5), flat_tier(below(1), 7), flat_tier(:plus_infinity, 9)]
+  expect Piecewise.of_tiers(tiers) fails EmptyTier { index: 0 }
+}
+
 expect "{EmptyTier { index: 1 }}" == "tier 1, counting from 0, ends before it holds any input"

@@ -24,6 +24,11 @@ test inverse_or_refusal {
   "[0, 1]: x; [2, 2]: 9; [3, 3]: 1/2"   => "the inputs in [1/2, 1/2] and [3, 3] share the output 1/2"
 }
 
+test "a refusal prints every input that shares the output" {
+  expect inverse_or_refusal("[0, 0]: 7; [1, 1]: 7; [2, 2]: 7; [3, 3]: 7")
+    == "the inputs in [0, 0] and [1, 1] and [2, 2] and [3, 3] share the output 7"
+}
+
 fn repeated_outputs(text: Str) -> Text {
   function = Piecewise.parse(text)
   _ = function.inverse() catch refusal { return "{refusal.outputs}" }
@@ -40,6 +45,8 @@ test repeated_outputs {
   "[-1, -1]: 9; [0, 1]: x; [2, 3]: x - 2; [4, 4]: 9"        => "[0, 1]"
   // The lowest outputs are named, though they repeat furthest to the right.
   "[0, 1]: x + 9; [2, 3]: x + 7; [4, 5]: -x; [6, 8]: 2 - x" => "[-5, -4]"
+  // Only what two pieces share is named, though the outputs up to 3 repeat too.
+  "[0, 1]: x; (1, 2]: 2 x - 1; (2, 5]: 5 - x"               => "[0, 1]"
   // 0 itself is lower than the outputs just above it.
   "[0, 9]: x; (10, 12): x - 10; [20, 21]: x - 20"           => "[0, 1]"
   "(-inf, 0): x; [0, 1): x - 5; [1, inf): -9 x"             => "(-inf, -9]"

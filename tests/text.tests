@@ -1,5 +1,5 @@
 import json { Json }
-import piecewise { Fraction, Line, Overlap, Piecewise, Stretch }
+import piecewise { Fraction, Line, Overlap, ParseError, Piecewise, Stretch }
 import ./sketches { Sketch }
 
 test "a number is whole, a fraction or an exact decimal" {
@@ -115,6 +115,17 @@ test "a refusal names what couldn't be read" {
     == `"[1, 0]" isn't a stretch that holds some numbers, such as "[0, 5)"`
   expect refusal("[0, 1]: x^2") == `"x^2" isn't a line such as "2 x + 1"`
   expect refusal("[0, 1]: x; [1, 2]: 5") == "pieces 0 and 1, counting from 0, both hold [1, 1]"
+}
+
+test "a refusal quotes the first mistake, even after pieces that overlap" {
+  mistakes = [
+    (" 2 x ", ParseError.no_colon("2 x")),
+    (" [1, 0] : y", ParseError.bad_stretch("[1, 0]")),
+    ("[2, 3]: z ", ParseError.bad_line("z")),
+  ]
+  (first, expected) = mistakes[each(0..3)]
+  (second, _) = mistakes[each(0..3)]
+  expect refusal("[0, 1]: x; [0, 1]: x;{first};{second}") == "{expected}"
 }
 
 fn refusal(text: Str) -> Text {
