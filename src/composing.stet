@@ -81,6 +81,25 @@ fn push_composed(edit out: List<Piece>, outer: [Piece], inner: Piece) {
     first.stretch.equals_by_members(outputs)
   }
 
+  push_crossing(edit out, reached, inner)
+}
+
+// Adds a piece for each of the parts that a sloping inner piece reaches.
+fn push_crossing(edit out: List<Piece>, reached: [Piece], inner: Piece) {
+  proved require are_standard(out), are_in_order(reached), not inner.line.is_flat()
+  proved require every x: Rational {
+    if inner.stretch.from.is_left_of(x) { value_in(out, x) is none }
+  }
+
+  proved require every x: Rational {
+    if value_in(reached, inner.line.value_at(x)) is not none { inner.stretch.holds(x) }
+  }
+
+  claim are_standard(out)
+  claim every x: Rational {
+    value_in(out, x) == (value_in(reached, inner.line.value_at(x)) else value_in(old out, x))
+  }
+
   back = inner.line.inverse() else never
 
   // A piece that falls meets the outer pieces from right to left.
