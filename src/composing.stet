@@ -61,8 +61,6 @@ fn push_composed(edit out: List<Piece>, outer: [Piece], inner: Piece) {
   if first.stretch == outputs {
     prove every y: Rational {
       if outputs.holds(y) { value_in(outer, y) == some(first.line.value_at(y)) }
-    } by {
-      pieces.value_from_piece(reached, 0, y)
     }
 
     push(edit out, Piece { stretch: inner.stretch, line: first.line.compose(inner.line) })
@@ -72,8 +70,6 @@ fn push_composed(edit out: List<Piece>, outer: [Piece], inner: Piece) {
   // A flat piece has one output, so it was either inside an outer piece or in a gap.
   prove every y: Rational {
     if first.stretch.holds(y) { outputs.holds(y) }
-  } by {
-    pieces.value_from_piece(reached, 0, y)
   }
 
   proof if inner.line.is_flat() {
@@ -116,8 +112,6 @@ fn push_crossing(edit out: List<Piece>, reached: [Piece], inner: Piece) {
     inputs = part.stretch.image(back)
     prove every x: Rational {
       inputs.holds(x) == part.stretch.holds(inner.line.value_at(x))
-    } by {
-      prove back.value_at(inner.line.value_at(x)) == x
     }
 
     proof inputs.starts_inside(inner.stretch)

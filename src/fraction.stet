@@ -131,7 +131,6 @@ pub fn Fraction.div(self, divisor: Fraction) -> Fraction? {
 
   flipped = try divisor.reciprocal()
   proof laws.times_associates(@value(), flipped.value(), divisor.value())
-  proof laws.times_commutes(@value(), rational.whole(1))
   proof laws.identities(@value())
   @mul(flipped)
 }

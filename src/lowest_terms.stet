@@ -81,6 +81,7 @@ pub proof fn reciprocal(x: Rational) {
   require x.top != 0
   claim if x.top < 0 { is_lowest(-x.bottom, -x.top) } else { is_lowest(x.bottom, x.top) }
 
+  // The same two multiples still add up to 1.
   (u, v) = making_one(x.top, x.bottom)
   if x.top < 0 { makes_one(-x.bottom, -x.top, -v, -u) } else { makes_one(x.bottom, x.top, v, u) }
 }
@@ -97,11 +98,12 @@ pub proof fn product(x: Rational, y: Rational, first: Rational, second: Rational
   of_factors(first.top, second.bottom, j, k)
   of_factors(second.top, first.bottom, k, j)
   of_two_bottoms(first.top, first.bottom, second.bottom)
+
+  // So neither shares one with their product, and nor do the two together.
   of_two_bottoms(second.top, first.bottom, second.bottom)
   of_two_tops(first.top, second.top, bottom)
 
   of_equal(x.top * y.top, x.bottom * y.bottom, top, bottom)
-  rational.of_lowest(top, bottom)
 }
 
 // The top of a sum shares no factor with the part of a denominator that the other one lacks.
@@ -126,6 +128,8 @@ pub proof fn sum(x: Rational, y: Rational, b: Int, d: Int, part: Rational) {
   gcd_divides(x.bottom, y.bottom)
   prove x.bottom == b * common and y.bottom == d * common and b > 0 and d > 0
   (u, v) = bezout(x.bottom, y.bottom)
+
+  // Dividing by `common` shows that b and d share no factor.
   prove u * b + v * d == 1
   makes_one(b, d, u, v)
   makes_one(d, b, v, u)
@@ -141,6 +145,7 @@ pub proof fn sum(x: Rational, y: Rational, b: Int, d: Int, part: Rational) {
   of_cross_sum(y.top, d, x.top, b)
   of_factors(part.top, d, k, 1)
 
+  // So nothing cancels with the whole denominator.
   of_two_bottoms(part.top, part.bottom, b)
   of_two_bottoms(part.top, part.bottom * b, d)
   of_equal(x.top * y.bottom + y.top * x.bottom, x.bottom * y.bottom, part.top, part.bottom * b * d)
