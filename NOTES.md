@@ -8,6 +8,12 @@
   input that doesn't give that output. So a function may have gaps, where it has no value.
 - **What are the sum, minimum and maximum where only one function has a value?** They have none
   there, and a comparison leaves those inputs out. A missing price is neither free nor infinite.
+- **Should "the offending stretch" be the whole run of repeated outputs?** We name what two pieces
+  share. For `[0, 1]: x; (1, 2]: 2 x - 1; (2, 5]: 5 - x` that's the outputs `[0, 1]`, though all of
+  `[0, 3)` repeat. Naming the whole run could save a user a second refusal.
+- **Should text accept more spellings?** `x/2`, `x * 2`, `1 / 2` and `2 x + -3` are refused, though
+  each has one meaning. So is a piece with a byte order mark or a no-break space in it, and then the
+  text that the refusal quotes looks right.
 
 ## Rules that must always hold
 1. No number is ever rounded, and none is too large.
@@ -27,6 +33,8 @@
 - Two pieces that hold the same input are refused even if they agree on its value.
 - A stretch with no numbers in it, such as `[3, 3)`, is refused.
 - Blank text is the function that has no values.
+- A line break is LF or CR LF. A CR by itself is read as a space.
+- If text has several mistakes, the first piece that can't be read is named, ahead of any overlap.
 - `1/2 x` means half of x. A square bracket beside `inf` is read as a round one.
 - If outputs repeat in several places, a refused inverse names one: the output of the leftmost flat
   piece that holds more than one input, and if there's none, the lowest outputs that two pieces

@@ -86,10 +86,13 @@ skipped. Functions and fractions print as they're parsed, and JSON holds them as
 fraction's `to_float()` is the one call that rounds. It gives the nearest F64, or none if that would
 be infinite.
 
-`at` is a binary search. The other calls take about n log n steps for n pieces in and out, or about
-a second at most for two functions of 100,000 pieces. There are no limits, so bound the size of text
-from outside: a number's cost grows with the square of its digits, and composing functions that go
-up and down can multiply their numbers of pieces.
+`at` is a binary search. The other calls take about n log n steps for n pieces in and out. For two
+functions of 100,000 pieces that's up to about a second if their numbers have a few decimal places,
+and two or three if they have 17. A piece with short numbers takes about 500 bytes.
+
+There are no limits, so bound the size of text from outside. Reading it can take the square of its
+length. Arithmetic on two long numbers takes the square of their digits, for each piece that needs
+it. And composing functions that go up and down can multiply their numbers of pieces.
 
 ## What's proved
 
@@ -102,7 +105,7 @@ its standard library claim of themselves.
   others. Text is refused only if a piece is malformed or empty, or two overlap. src/notation.stet
   says what text means.
 - A function made from pieces or tiers gives the values described, and no others. Pieces are refused
-  only if two overlap, and tiers only if one is empty.
+  only if two overlap, and tiers only if one is empty. The first empty tier is the one named.
 - A function or a fraction that's printed reads back the same.
 - Functions that agree everywhere have identical pieces.
 - `add`, `sub`, `scale`, `min`, `max` and `within` give the right value at every input, and have
@@ -123,8 +126,9 @@ The proofs stop here:
   with numbers beyond both ends of the floats.
 - JSON uses the proved printing and parsing, but the trip through JSON itself is only tested.
 - The wording of refusals is only tested, and so is which part of the text a `ParseError` quotes.
-- Speed is only tested, loosely, on functions of 100,000 pieces. Nothing checks how much memory a
-  call takes.
+- Speed is only tested. A script times functions of 100,000 pieces, a long formula and a long chain
+  of compositions, loosely. Tests check that a long number combines with a short one in linear work.
+  Nothing checks how much memory a call holds at once.
 
 The tests also compare the operations with plain models, on generated functions. Some of those are
 small, and some have dozens of pieces and numbers beyond 64 bits.
