@@ -1,19 +1,7 @@
 # Notes
 
 ## Open questions about the spec
-- **Should a function that falls be inverted?** The spec inverts "those that only rise", but its one
-  reason to refuse is that two inputs share an output. We refuse for that reason alone, so a
-  function that falls, or jumps down, is inverted too if no output repeats.
-- **What does an inverse give for an output that a jump skipped?** Nothing. Any answer would be an
-  input that doesn't give that output. So a function may have gaps, where it has no value.
-- **What are the sum, minimum and maximum where only one function has a value?** They have none
-  there, and a comparison leaves those inputs out. A missing price is neither free nor infinite.
-- **Should "the offending stretch" be the whole run of repeated outputs?** We name what two pieces
-  share. For `[0, 1]: x; (1, 2]: 2 x - 1; (2, 5]: 5 - x` that's the outputs `[0, 1]`, though all of
-  `[0, 3)` repeat. Naming the whole run could save a user a second refusal.
-- **Should text accept more spellings?** `x/2`, `x * 2`, `1 / 2` and `2 x + -3` are refused, though
-  each has one meaning. So is a piece with a byte order mark or a no-break space in it, and then the
-  text that the refusal quotes looks right.
+None.
 
 ## Rules that must always hold
 1. No number is ever rounded, and none is too large.
@@ -26,8 +14,21 @@
 7. The stretches where one function is lower than another hold every input where it is, and no other.
 8. What's printed or saved reads back the same.
 9. Every call ends, with an answer or a refusal. Only `Fraction(n, 0)` panics.
+10. Least to reach, most within, lowest from here on and highest so far never refuse. Each gives
+    every number its one true outcome, even at a jump: reached, approached, unbounded or nothing.
+11. A reached answer can really be had, and no input that qualifies does better. A limit that can't
+    be had is never given as reached.
+12. For a function that only rises, least to reach and most within both give just what its inverse
+    does, wherever the inverse has a value.
 
 ## Other rules that a user would notice
+- Any function whose outputs never repeat is inverted, even one that falls or jumps down.
+- An inverse has no value for an output that a jump skipped.
+- Sums, minimums, maximums and comparisons cover only the inputs where both functions have a value.
+- A refused inverse names what two pieces share, and not the whole run of repeated outputs. For
+  `[0, 1]: x; (1, 2]: 2 x - 1; (2, 5]: 5 - x` that's `[0, 1]`, though all of `[0, 3)` repeat.
+- Text takes no more spellings. `x/2`, `x * 2`, `1 / 2` and `2 x + -3` are refused, and so is a
+  piece with a byte order mark or a no-break space in it.
 - An input that fits both of its neighbors' lines, as a corner does, goes to the left piece.
 - An input that fits neither neighbor is a piece by itself, with a flat line.
 - Two pieces that hold the same input are refused even if they agree on its value.
