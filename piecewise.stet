@@ -5,6 +5,7 @@ pub module
 must not panic
 must terminate
 
+import ./src/answering
 import ./src/arranging { are_apart }
 import ./src/composing
 import ./src/fraction
@@ -391,6 +392,28 @@ pub fn Piecewise.inverse(self) -> Piecewise fails NotInvertible {
   }
 
   Piecewise { pieces: standardized(pieces) }
+}
+
+// What a question gives, for every number that can be asked about. A number is in at most one
+// part, and is in none if no input qualifies.
+pub data Answers {
+  // The best candidate, where there is one.
+  reached: Piecewise,
+  // The limit that candidates come as near to as you like, where none attains it.
+  approached: Piecewise,
+  // Where candidates get better without limit. These go from left to right, and no two touch.
+  unbounded: List<Stretch>,
+}
+
+// For each target, the least input whose value is that or more: "how much must I sell to earn y?"
+pub fn Piecewise.least_to_reach(self) -> Answers { answers_from(answering.least_to_reach(@pieces)) }
+
+fn answers_from(take parts: answering.Parts) -> Answers {
+  Answers {
+    reached: Piecewise { pieces: take parts.reached },
+    approached: Piecewise { pieces: take parts.approached },
+    unbounded: Piecewise { pieces: take parts.unbounded }.inputs_giving(Stretch.everywhere()),
+  }
 }
 
 // Reads pieces such as "[0, 100]: 0.5 x + 4; (100, inf): 0.3 x", with a semicolon or a line break

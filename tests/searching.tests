@@ -1,0 +1,101 @@
+// A plain model of the questions. It answers one number at a time, by trying each input where
+// something changes, and one input between each of those and the next.
+
+import piecewise { Answers, Fraction, Line, Piece, Piecewise }
+import ./sketches { probes }
+
+pub type Question = least_to_reach
+
+type Outcome = reached(Fraction) | approached(Fraction) | unbounded | nothing
+
+pub fn Question.put_to(self, function: Piecewise) -> Answers {
+  match self {
+    :least_to_reach => function.least_to_reach()
+  }
+}
+
+// The line that takes inputs like x to their candidates, or none if x doesn't qualify.
+fn Question.candidates(self, pieces: [Piece], asked: Fraction, x: Fraction) -> Line? {
+  line = (try pieces.first_where(piece => piece.stretch.has(x))).line
+  (y, input) = (line.at(x), Line.proportional(Fraction(1)))
+  match self {
+    :least_to_reach => if y.compare(asked) >= 0 { input } else { none }
+  }
+}
+
+// This is 1 if the greatest candidate is wanted, and -1 if the least is.
+table Question.direction(self) -> Int { :least_to_reach => -1 }
+
+// The inputs where a piece ends, or where an input may start or stop qualifying, in order.
+fn landmarks(pieces: [Piece], asked: Fraction) -> List<Fraction> {
+  var found = Set.of([asked])
+  for piece in pieces {
+    for cut in [piece.stretch.from, piece.stretch.to] {
+      if cut.number() is some(x) { found.add(x) }
+    }
+
+    if asked.sub(piece.line.intercept).div(piece.line.slope) is some(x) and piece.stretch.has(x) {
+      found.add(x)
+    }
+  }
+
+  var sorted = found.keys()
+  sorted.sort_with((a, b) => a.compare(b) < 0)
+  sorted
+}
+
+fn Question.search(self, pieces: [Piece], asked: Fraction) -> Outcome {
+  marks = landmarks(pieces, asked)
+  var had = List<Fraction>(), limits = List<Fraction>()
+  for x in marks {
+    if @candidates(pieces, asked, x) is some(line) { had.push(line.at(x)) }
+  }
+
+  for i in 0..=marks.size {
+    x = if i == 0 {
+      marks[0].sub(Fraction(1))
+    } else if i == marks.size {
+      marks[i - 1].add(Fraction(1))
+    } else {
+      marks[i - 1].add(marks[i]).mul(Fraction(1, 2))
+    }
+
+    line = @candidates(pieces, asked, x) else continue
+    had.push(line.at(x))
+    if line.slope.sign() == 0 { continue }
+    better_end = marks.get(if line.slope.sign() == @direction() { i } else { i - 1 })
+    limits.push(line.at(better_end else return :unbounded))
+  }
+
+  var best = had.first() else return :nothing
+  for found in had + limits {
+    if found.compare(best) == @direction() { best = found }
+  }
+
+  if had.has(best) { :reached(best) } else { :approached(best) }
+}
+
+fn outcome_in(answers: Answers, asked: Fraction) -> Outcome {
+  var found = answers.unbounded.filter(each => each.has(asked)).map(_ => Outcome.unbounded)
+  if answers.reached.at(asked) is some(best) { found.push(:reached(best)) }
+  if answers.approached.at(asked) is some(limit) { found.push(:approached(limit)) }
+  expect found.size <= 1
+  found.pop() else :nothing
+}
+
+// Asks about each end of the pieces, of their values and of the answers.
+pub fn Question.expect_as_searched(self, pieces: [Piece]) {
+  answers = @put_to(Piecewise(pieces))
+  stretches = (answers.reached.pieces + answers.approached.pieces).map(piece => piece.stretch)
+    + answers.unbounded
+    + pieces.flat_map(piece => [piece.stretch, piece.stretch.image(piece.line)])
+  for asked in probes(stretches) { expect outcome_in(answers, asked) == @search(pieces, asked) }
+
+  for function in [answers.reached, answers.approached] {
+    expect Piecewise.parse("{function}").pieces == function.pieces
+  }
+
+  for i in 1..answers.unbounded.size {
+    expect answers.unbounded[i - 1].to.is_before(answers.unbounded[i].from)
+  }
+}
