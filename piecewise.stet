@@ -408,6 +408,10 @@ pub data Answers {
 // For each target, the least input whose value is that or more: "how much must I sell to earn y?"
 pub fn Piecewise.least_to_reach(self) -> Answers { answers_from(answering.least_to_reach(@pieces)) }
 
+// For each x, the highest value at any input that's x or less. Wherever that's above the function
+// itself, a lower input gives more.
+pub fn Piecewise.highest_so_far(self) -> Answers { answers_from(answering.highest_so_far(@pieces)) }
+
 fn answers_from(take parts: answering.Parts) -> Answers {
   Answers {
     reached: Piecewise { pieces: take parts.reached },

@@ -25,11 +25,11 @@ pub fn least_to_reach(pieces: [Piece]) -> Parts {
     outputs = piece.stretch.image(piece.line)
     targets = Stretch.between(high, outputs.to) else continue
     if piece.line.slope.sign() > 0 {
-      parts.push_level(high, outputs.from, piece.stretch.from)
+      parts.push_level(high, outputs.from, piece.stretch.from, is_max: false)
       stretch = targets.intersection(outputs) else never
       push(edit parts.reached, Piece { stretch, line: piece.line.inverse() else never })
     } else {
-      parts.push_level(high, outputs.to, piece.stretch.from)
+      parts.push_level(high, outputs.to, piece.stretch.from, is_max: false)
     }
 
     high = outputs.to
@@ -38,13 +38,42 @@ pub fn least_to_reach(pieces: [Piece]) -> Parts {
   parts
 }
 
-// Gives one answer to all the numbers between two cuts, if there are any.
-fn Parts.push_level(edit self, from: Cut, to: Cut, best: Cut) {
+// For each input, the highest value up to there. It stays level from `since`, until a piece gets
+// higher.
+pub fn highest_so_far(pieces: [Piece]) -> Parts {
+  var parts = Parts {}, high: Cut = :minus_infinity, since: Cut = :minus_infinity
+  for piece in pieces {
+    outputs = piece.stretch.image(piece.line)
+    higher = Stretch.between(high, outputs.to) else continue
+    if piece.line.slope.sign() > 0 {
+      records = higher.intersection(outputs) else never
+      stretch = records.image(piece.line.inverse() else never)
+      parts.push_level(since, stretch.from, high, is_max: true)
+      push(edit parts.reached, Piece { stretch, line: piece.line })
+      since = piece.stretch.to
+    } else {
+      parts.push_level(since, piece.stretch.from, high, is_max: true)
+      since = piece.stretch.from
+    }
+
+    high = outputs.to
+  }
+
+  parts.push_level(since, :plus_infinity, high, is_max: true)
+  parts
+}
+
+// Gives one answer to all the numbers between two cuts, if there are any. The candidates are on the
+// left of `best` if the greatest is wanted, and on its right if the least is.
+fn Parts.push_level(edit self, from: Cut, to: Cut, best: Cut, is_max: Bool) {
   stretch = Stretch.between(from, to) else return
-  match best {
-    :just_below(at) => push(edit @reached, Piece { stretch, line: Line.flat(at) })
-    :just_above(at) => push(edit @approached, Piece { stretch, line: Line.flat(at) })
-    :minus_infinity => push(edit @unbounded, Piece { stretch, line: Line.flat(Fraction(0)) })
-    :plus_infinity => {}
+  match (best, is_max) {
+    (:just_above(at), true) | (:just_below(at), false) =>
+      push(edit @reached, Piece { stretch, line: Line.flat(at) })
+    (:just_below(at), true) | (:just_above(at), false) =>
+      push(edit @approached, Piece { stretch, line: Line.flat(at) })
+    (:plus_infinity, true) | (:minus_infinity, false) =>
+      push(edit @unbounded, Piece { stretch, line: Line.flat(Fraction(0)) })
+    (:minus_infinity, true) | (:plus_infinity, false) => {}
   }
 }

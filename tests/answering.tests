@@ -27,6 +27,18 @@ test least_to_reach {
   ""                        => " |  | "
 }
 
+fn highest_so_far(text: Str) -> Text { shown(Piecewise.parse(text).highest_so_far()) }
+
+test highest_so_far {
+  // Income with a grant that stops at 1000.
+  "[0, 1000): x + 300; [1000, inf): x" => "[0, 1000): x + 300; [1300, inf): x | [1000, 1300): 1300 | "
+  scattered                            => "[0, 1): x; [2, 3]: 1 | [1, 2): 1; (3, inf): 2 | "
+  // A value that was had isn't lost when a later piece only comes near it.
+  "[0, 1]: x; (1, 2]: 2 - x"           => "[0, 1]: x; (1, inf): 1 |  | "
+  "(-inf, inf): -x"                    => " |  | (-inf, inf)"
+  ""                                   => " |  | "
+}
+
 test "each number gets the outcome that a search finds" (sketch: Sketch) {
   for question in Question.all { question.expect_as_searched(sketch.pieces()) }
 }

@@ -4,13 +4,14 @@
 import piecewise { Answers, Fraction, Line, Piece, Piecewise }
 import ./sketches { probes }
 
-pub type Question = least_to_reach
+pub type Question = least_to_reach | highest_so_far
 
 type Outcome = reached(Fraction) | approached(Fraction) | unbounded | nothing
 
 pub fn Question.put_to(self, function: Piecewise) -> Answers {
   match self {
     :least_to_reach => function.least_to_reach()
+    :highest_so_far => function.highest_so_far()
   }
 }
 
@@ -20,11 +21,15 @@ fn Question.candidates(self, pieces: [Piece], asked: Fraction, x: Fraction) -> L
   (y, input) = (line.at(x), Line.proportional(Fraction(1)))
   match self {
     :least_to_reach => if y.compare(asked) >= 0 { input } else { none }
+    :highest_so_far => if x.compare(asked) <= 0 { line } else { none }
   }
 }
 
 // This is 1 if the greatest candidate is wanted, and -1 if the least is.
-table Question.direction(self) -> Int { :least_to_reach => -1 }
+table Question.direction(self) -> Int {
+  :least_to_reach => -1
+  :highest_so_far => 1
+}
 
 // The inputs where a piece ends, or where an input may start or stop qualifying, in order.
 fn landmarks(pieces: [Piece], asked: Fraction) -> List<Fraction> {
