@@ -408,6 +408,15 @@ pub data Answers {
 // For each target, the least input whose value is that or more: "how much must I sell to earn y?"
 pub fn Piecewise.least_to_reach(self) -> Answers { answers_from(answering.least_to_reach(@pieces)) }
 
+// For each budget, the greatest input whose value is that or less: "how much can I buy with y?"
+pub fn Piecewise.most_within(self) -> Answers { answers_from(answering.most_within(@pieces)) }
+
+// For each x, the lowest value at any input that's x or more, such as the cheapest way to get at
+// least x kilos.
+pub fn Piecewise.lowest_from_here_on(self) -> Answers {
+  answers_from(answering.lowest_from_here_on(@pieces))
+}
+
 // For each x, the highest value at any input that's x or less. Wherever that's above the function
 // itself, a lower input gives more.
 pub fn Piecewise.highest_so_far(self) -> Answers { answers_from(answering.highest_so_far(@pieces)) }

@@ -5,6 +5,7 @@
 
 must not panic
 
+import ./composing { composed }
 import ./fraction { Fraction }
 import ./line { Line }
 import ./pieces { Piece, push }
@@ -61,6 +62,27 @@ pub fn highest_so_far(pieces: [Piece]) -> Parts {
 
   parts.push_level(since, :plus_infinity, high, is_max: true)
   parts
+}
+
+// For each budget, the greatest input whose value is that or less.
+pub fn most_within(pieces: [Piece]) -> Parts { least_to_reach(turned(pieces)).turned() }
+
+// For each input, the lowest value from there on.
+pub fn lowest_from_here_on(pieces: [Piece]) -> Parts { highest_so_far(turned(pieces)).turned() }
+
+// The function -f(-x), whose graph is f's after half a turn. That swaps least with greatest, for
+// both inputs and values.
+fn turned(pieces: [Piece]) -> List<Piece> {
+  negation = [Piece { stretch: Stretch.everywhere(), line: Line.proportional(Fraction(-1)) }]
+  composed(negation, composed(pieces, negation))
+}
+
+fn Parts.turned(self) -> Parts {
+  Parts {
+    reached: turned(@reached),
+    approached: turned(@approached),
+    unbounded: turned(@unbounded),
+  }
 }
 
 // Gives one answer to all the numbers between two cuts, if there are any. The candidates are on the

@@ -4,7 +4,11 @@ import ./sketches { Sketch }
 
 // A commission with a quota, a bonus and a cap.
 const commission = "[0, 100): 0; [100, 500]: 0.1 x + 15; (500, inf): 65"
+const discount = "[0, 10): 12 x; [10, inf): 8 x"
 const postage = "(0, 1]: 5; (1, 2): 8; [2, 30]: 4 x + 2"
+
+// Arrival time by departure time, where a fast train overtakes a slow one.
+const trains = "[0, 10]: 40; (10, 20]: 70; (20, 30]: 55"
 
 // Gaps, a lone input and a falling piece.
 const scattered = "[0, 1): x; [2, 2]: 1; (3, 4]: 5 - x"
@@ -27,6 +31,30 @@ test least_to_reach {
   ""                        => " |  | "
 }
 
+fn most_within(text: Str) -> Text { shown(Piecewise.parse(text).most_within()) }
+
+test most_within {
+  commission        => "[25, 65): 10 x - 150 | [0, 25): 100 | [65, inf)"
+  discount          => "[0, 80): 1/12 x; [80, inf): 1/8 x |  | "
+  postage           => "[5, 8): 1; [10, 122]: 1/4 x - 1/2; (122, inf): 30 | [8, 10): 2 | "
+  trains            => "[40, 55): 10; [55, inf): 30 |  | "
+  scattered         => "[0, 1): x; [1, inf): 4 |  | "
+  "(-inf, inf): -x" => " |  | (-inf, inf)"
+  ""                => " |  | "
+}
+
+fn lowest_from_here_on(text: Str) -> Text { shown(Piecewise.parse(text).lowest_from_here_on()) }
+
+test lowest_from_here_on {
+  discount                        => "(-inf, 0]: 0; (0, 20/3]: 12 x; (20/3, 10]: 80; (10, inf): 8 x |  | "
+  // No order is the cheapest if the discount starts above 10.
+  "[0, 10]: 12 x; (10, inf): 8 x" => "(-inf, 0]: 0; (0, 20/3]: 12 x; (10, inf): 8 x | (20/3, 10]: 80 | "
+  trains                          => "(-inf, 10]: 40; (10, 30]: 55 |  | "
+  scattered                       => "(-inf, 0]: 0; (0, 1]: x; (1, 4]: 1 |  | "
+  "(-inf, inf): -x"               => " |  | (-inf, inf)"
+  ""                              => " |  | "
+}
+
 fn highest_so_far(text: Str) -> Text { shown(Piecewise.parse(text).highest_so_far()) }
 
 test highest_so_far {
@@ -37,6 +65,13 @@ test highest_so_far {
   "[0, 1]: x; (1, 2]: 2 - x"           => "[0, 1]: x; (1, inf): 1 |  | "
   "(-inf, inf): -x"                    => " |  | (-inf, inf)"
   ""                                   => " |  | "
+}
+
+test "the most within the lowest price says how much to order, though there's no inverse" {
+  price = Piecewise.parse(discount)
+  order = price.most_within().reached.compose(price.lowest_from_here_on().reached)
+  expect "{order}" == "(-inf, 0]: 0; (0, 20/3): x; [20/3, 10]: 10; (10, inf): x"
+  expect price.inverse() fails refusal and "{refusal.outputs}" == "[80, 120)"
 }
 
 test "each number gets the outcome that a search finds" (sketch: Sketch) {

@@ -3,6 +3,7 @@
 
 import piecewise { Cut, Fraction, Line, Piece, Piecewise, Stretch }
 import random
+import ./searching { Question }
 import ./sketches { probes, probes_for }
 
 // A whole number plus a sliver, which gives it a denominator of about 100 bits.
@@ -81,4 +82,23 @@ test "a long function is inverted, until one more input repeats an output" (seed
   expect spoiled.inverse() fails refusal
     and refusal.outputs == Stretch.point(y)
     and refusal.inputs == [Stretch.point(x), lone]
+}
+
+test "a long function's answers are those that a search finds" (
+  seed: u64,
+  rises: Bool,
+  question: Question,
+) {
+  var rng = random.new(seed)
+  question.expect_as_searched(described(edit rng, rises), one_in: 11)
+}
+
+test "targets and budgets of a function that only rises follow its inverse" (seed: u64) {
+  var rng = random.new(seed)
+  function = Piecewise(described(edit rng, rises: true))
+  (least, most) = (function.least_to_reach().reached, function.most_within().reached)
+  for piece in function.inverse().pieces {
+    expect least.within(piece.stretch) == Piecewise([piece])
+    expect most.within(piece.stretch) == Piecewise([piece])
+  }
 }

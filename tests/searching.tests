@@ -4,13 +4,15 @@
 import piecewise { Answers, Fraction, Line, Piece, Piecewise }
 import ./sketches { probes }
 
-pub type Question = least_to_reach | highest_so_far
+pub type Question = least_to_reach | most_within | lowest_from_here_on | highest_so_far
 
 type Outcome = reached(Fraction) | approached(Fraction) | unbounded | nothing
 
 pub fn Question.put_to(self, function: Piecewise) -> Answers {
   match self {
     :least_to_reach => function.least_to_reach()
+    :most_within => function.most_within()
+    :lowest_from_here_on => function.lowest_from_here_on()
     :highest_so_far => function.highest_so_far()
   }
 }
@@ -21,14 +23,16 @@ fn Question.candidates(self, pieces: [Piece], asked: Fraction, x: Fraction) -> L
   (y, input) = (line.at(x), Line.proportional(Fraction(1)))
   match self {
     :least_to_reach => if y.compare(asked) >= 0 { input } else { none }
+    :most_within => if y.compare(asked) <= 0 { input } else { none }
+    :lowest_from_here_on => if x.compare(asked) >= 0 { line } else { none }
     :highest_so_far => if x.compare(asked) <= 0 { line } else { none }
   }
 }
 
 // This is 1 if the greatest candidate is wanted, and -1 if the least is.
 table Question.direction(self) -> Int {
-  :least_to_reach => -1
-  :highest_so_far => 1
+  :least_to_reach or :lowest_from_here_on => -1
+  :most_within or :highest_so_far         => 1
 }
 
 // The inputs where a piece ends, or where an input may start or stop qualifying, in order.
@@ -88,13 +92,16 @@ fn outcome_in(answers: Answers, asked: Fraction) -> Outcome {
   found.pop() else :nothing
 }
 
-// Asks about each end of the pieces, of their values and of the answers.
-pub fn Question.expect_as_searched(self, pieces: [Piece]) {
+// Asks about each end of the pieces, of their values and of the answers. A search is slow, so
+// `one_in` can thin out those numbers for a long function.
+pub fn Question.expect_as_searched(self, pieces: [Piece], one_in: Size = 1) {
   answers = @put_to(Piecewise(pieces))
   stretches = (answers.reached.pieces + answers.approached.pieces).map(piece => piece.stretch)
     + answers.unbounded
     + pieces.flat_map(piece => [piece.stretch, piece.stretch.image(piece.line)])
-  for asked in probes(stretches) { expect outcome_in(answers, asked) == @search(pieces, asked) }
+  for index, asked in probes(stretches) {
+    if index % one_in == 0 { expect outcome_in(answers, asked) == @search(pieces, asked) }
+  }
 
   for function in [answers.reached, answers.approached] {
     expect Piecewise.parse("{function}").pieces == function.pieces
