@@ -24,10 +24,10 @@ pub fn least_to_reach(pieces: [Piece]) -> Parts {
   var parts = Parts {}, high: Cut = :minus_infinity
   for piece in pieces {
     outputs = piece.stretch.image(piece.line)
-    targets = Stretch.between(high, outputs.to) else continue
+    if not high.is_before(outputs.to) { continue }
     if piece.line.slope.sign() > 0 {
       parts.push_level(high, outputs.from, piece.stretch.from, is_max: false)
-      stretch = targets.intersection(outputs) else never
+      stretch = part_above(outputs, high)
       push(edit parts.reached, Piece { stretch, line: piece.line.inverse() else never })
     } else {
       parts.push_level(high, outputs.to, piece.stretch.from, is_max: false)
@@ -45,10 +45,9 @@ pub fn highest_so_far(pieces: [Piece]) -> Parts {
   var parts = Parts {}, high: Cut = :minus_infinity, since: Cut = :minus_infinity
   for piece in pieces {
     outputs = piece.stretch.image(piece.line)
-    higher = Stretch.between(high, outputs.to) else continue
+    if not high.is_before(outputs.to) { continue }
     if piece.line.slope.sign() > 0 {
-      records = higher.intersection(outputs) else never
-      stretch = records.image(piece.line.inverse() else never)
+      stretch = part_above(outputs, high).image(piece.line.inverse() else never)
       parts.push_level(since, stretch.from, high, is_max: true)
       push(edit parts.reached, Piece { stretch, line: piece.line })
       since = piece.stretch.to
@@ -62,6 +61,11 @@ pub fn highest_so_far(pieces: [Piece]) -> Parts {
 
   parts.push_level(since, :plus_infinity, high, is_max: true)
   parts
+}
+
+fn part_above(outputs: Stretch, high: Cut) -> Stretch {
+  from = if high.is_before(outputs.from) { outputs.from } else { high }
+  Stretch.between(from, outputs.to) else never
 }
 
 // For each budget, the greatest input whose value is that or less.
