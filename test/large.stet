@@ -82,6 +82,37 @@ fn try_many_pieces() {
   }
 }
 
+// Tooth i rises from i to i + 3 on [2i, 2i + 1), and then falls from i + 2 towards i. So each tooth
+// sets a record, which is only approached, and the answers have about as many pieces as it does.
+fn zigzag() -> Piecewise {
+  Piecewise.of_tiers(List.filled_by(size, i => {
+    (height, slope) = if i % 2 == 0 { (i / 2, 3) } else { (i / 2 + 2, -2) }
+    Tier {
+      from: :just_below(Fraction(i)),
+      line: Line.through(Fraction(i), Fraction(height), Fraction(slope)),
+    }
+  })).within(Stretch.less_than(Fraction(size)))
+}
+
+fn try_questions() {
+  f = zigzag()
+  if f.pieces.size != size { panic("the zigzag has {f.pieces.size} pieces") }
+  least = timed("least_to_reach", () => f.least_to_reach())
+  most = timed("most_within", () => f.most_within())
+  lowest = timed("lowest_from_here_on", () => f.lowest_from_here_on())
+  highest = timed("highest_so_far", () => f.highest_so_far())
+  for i in 1..size / 2 - 1 by 997 {
+    (start, peak) = (Fraction(2 * i), Fraction(2 * i + 1))
+    if value(least.reached, Fraction(i + 2)) != start.add(Fraction(2, 3)) {
+      panic("wrong least to reach in tooth {i}")
+    }
+
+    if value(most.reached, Fraction(i)) != start { panic("wrong most within in tooth {i}") }
+    if value(lowest.approached, peak) != Fraction(i) { panic("wrong lowest in tooth {i}") }
+    if value(highest.approached, peak) != Fraction(i + 3) { panic("wrong highest in tooth {i}") }
+  }
+}
+
 fn try_long_numbers() {
   // This is 26 KB of text.
   long = "0.{Integer.from_int(3).pow(30_000)}"
@@ -102,5 +133,6 @@ fn try_long_numbers() {
 
 fn main() {
   try_many_pieces()
+  try_questions()
   try_long_numbers()
 }
