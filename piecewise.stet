@@ -16,6 +16,7 @@ import ./src/notation
 import ./src/pieces as piece_lists {
   are_standard, clipped, nothing_from_piece_on, push, standardized, value_from_piece, value_in,
 }
+import ./src/questions { drops_from, outcome_of, reaches_by }
 import ./src/rational { whole }
 import ./src/reading_back
 import ./src/stretch { are_separate, covers }
@@ -31,6 +32,9 @@ pub type ParseError = piece_lists.ParseError
 
 // The numbers that claims are written in. Code can't make one.
 pub type Rational = rational.Rational
+
+// What a question gives for one number, for use in claims.
+pub type Outcome = questions.Outcome
 
 // A function from fractions to fractions. It has no value for an input that's in none of its
 // pieces. They go from left to right, and there are as few as there can be. An input that could go
@@ -405,23 +409,66 @@ pub data Answers {
   unbounded: List<Stretch>,
 }
 
+// The outcome for one number, for use in claims. It would be none if that were in two parts.
+pub spec fn Answers.outcome(self, asked: Rational) -> Outcome? {
+  outcome_of(@reached.value_at(asked), @approached.value_at(asked), covers(@unbounded, asked))
+}
+
 // For each target, the least input whose value is that or more: "how much must I sell to earn y?"
-pub fn Piecewise.least_to_reach(self) -> Answers { answers_from(answering.least_to_reach(@pieces)) }
+pub fn Piecewise.least_to_reach(self) -> Answers {
+  claim are_separate(result.unbounded)
+  claim every y: Rational {
+    every x: Rational {
+      result.outcome(y)?.has_at_most(x) == some(reaches_by(@pieces, x, y))
+    }
+  }
+
+  answers_from(answering.least_to_reach(@pieces))
+}
 
 // For each budget, the greatest input whose value is that or less: "how much can I buy with y?"
-pub fn Piecewise.most_within(self) -> Answers { answers_from(answering.most_within(@pieces)) }
+pub fn Piecewise.most_within(self) -> Answers {
+  claim are_separate(result.unbounded)
+  claim every y: Rational {
+    every x: Rational {
+      result.outcome(y)?.has_at_least(x) == some(drops_from(@pieces, x, y))
+    }
+  }
+
+  answers_from(answering.most_within(@pieces))
+}
 
 // For each x, the lowest value at any input that's x or more, such as the cheapest way to get at
 // least x kilos.
 pub fn Piecewise.lowest_from_here_on(self) -> Answers {
+  claim are_separate(result.unbounded)
+  claim every x: Rational {
+    every y: Rational {
+      result.outcome(x)?.has_at_most(y) == some(drops_from(@pieces, x, y))
+    }
+  }
+
   answers_from(answering.lowest_from_here_on(@pieces))
 }
 
 // For each x, the highest value at any input that's x or less. Wherever that's above the function
 // itself, a lower input gives more.
-pub fn Piecewise.highest_so_far(self) -> Answers { answers_from(answering.highest_so_far(@pieces)) }
+pub fn Piecewise.highest_so_far(self) -> Answers {
+  claim are_separate(result.unbounded)
+  claim every x: Rational {
+    every y: Rational {
+      result.outcome(x)?.has_at_least(y) == some(reaches_by(@pieces, x, y))
+    }
+  }
+
+  answers_from(answering.highest_so_far(@pieces))
+}
 
 fn answers_from(take parts: answering.Parts) -> Answers {
+  proved require parts.are_standard()
+  claim are_separate(result.unbounded)
+  claim every asked: Rational { result.outcome(asked) == parts.outcome(asked) }
+
   Answers {
     reached: Piecewise { pieces: take parts.reached },
     approached: Piecewise { pieces: take parts.approached },

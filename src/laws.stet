@@ -1,6 +1,8 @@
 // The laws of arithmetic and order for rational numbers. Nothing here is ever compiled.
 
-import ./rational { Rational, of, of_equal, of_parts, of_plus, of_times, whole }
+import ./rational {
+  Rational, lowest_terms_are_unique, of, of_equal, of_parts, of_plus, of_times, whole,
+}
 
 pub proof fn plus_commutes(a: Rational, b: Rational) { claim a.plus(b) == b.plus(a) }
 
@@ -75,6 +77,10 @@ pub proof fn difference(a: Rational, b: Rational) {
   plus_keeps_order(a, b, b.negated())
 }
 
+pub proof fn negating_reverses_order(a: Rational, b: Rational) {
+  claim a.negated().is_less(b.negated()) == b.is_less(a)
+}
+
 // Multiplying both sides by a positive number keeps their order, and a negative one reverses it.
 pub proof fn times_and_order(factor: Rational, a: Rational, b: Rational) {
   claim if whole(0).is_less(factor) { factor.times(a).is_less(factor.times(b)) == a.is_less(b) }
@@ -140,6 +146,23 @@ pub spec fn one_below(a: Rational) -> Rational {
   proof of_order(a.top - a.bottom, a.bottom, a.top, a.bottom)
 
   of(a.top - a.bottom, a.bottom)
+}
+
+pub spec fn reciprocal(a: Rational) -> Rational {
+  opaque
+
+  require a != whole(0)
+  claim a.times(result) == whole(1)
+
+  proof if a.top == 0 { lowest_terms_are_unique(a, whole(0)) }
+
+  (top, bottom) = if a.top < 0 { (-a.bottom, -a.top) } else { (a.bottom, a.top) }
+  proof of_parts(a)
+  proof of_parts(whole(1))
+  proof of_times(a.top, a.bottom, top, bottom)
+  proof of_equal(a.top * top, a.bottom * bottom, 1, 1)
+
+  of(top, bottom)
 }
 
 // If a * n + b equals c * n + d for two values of n, then a is c and b is d.

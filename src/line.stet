@@ -18,6 +18,21 @@ pub spec fn Line.value_at(self, x: Rational) -> Rational {
   @slope.value().times(x).plus(@intercept.value())
 }
 
+// The input for which a line that isn't flat gives y, for use in claims.
+pub spec fn Line.input_for(self, y: Rational) -> Rational {
+  opaque
+
+  require not @is_flat()
+  claim @value_at(result) == y
+
+  (slope, rise) = (@slope.value(), y.minus(@intercept.value()))
+  proof laws.times_associates(slope, laws.reciprocal(slope), rise)
+  proof laws.identities(rise)
+  proof laws.subtracting_undoes_adding(y, @intercept.value())
+
+  laws.reciprocal(slope).times(rise)
+}
+
 pub spec fn Line.is_flat(self) -> Bool { @slope.value() == whole(0) }
 
 pub spec fn Line.rises(self) -> Bool { whole(0).is_less(@slope.value()) }

@@ -1,0 +1,59 @@
+// Gives a function's graph half a turn. That swaps least with greatest, for both inputs and values.
+
+must not panic
+
+import ./composing { composed }
+import ./fraction { Fraction }
+import ./laws
+import ./line { Line }
+import ./pieces { Piece, are_in_order, are_standard, value_in }
+import ./questions { drops_from, reaches_by }
+import ./rational { Rational }
+import ./stretch { Stretch }
+
+// The function -f(-x).
+pub fn turned(pieces: [Piece]) -> List<Piece> {
+  proved require are_in_order(pieces)
+  claim are_standard(result) and is_turned(result, pieces)
+
+  negation = [Piece { stretch: Stretch.everywhere(), line: Line.proportional(Fraction(-1)) }]
+  prove every x: Rational { value_in(negation, x) == some(x.negated()) } by { laws.identities(x) }
+  composed(negation, composed(pieces, negation))
+}
+
+pub spec fn is_turned(opposite: [Piece], pieces: [Piece]) -> Bool {
+  every x: Rational {
+    value_in(opposite, x) == value_in(pieces, x.negated())?.negated()
+  }
+}
+
+pub proof fn drops_become_reaches(opposite: [Piece], pieces: [Piece], x: Rational, y: Rational) {
+  require is_turned(opposite, pieces)
+  claim drops_from(pieces, x, y) == reaches_by(opposite, x.negated(), y.negated())
+
+  prove every input: Rational {
+    if not input.is_less(x) and value_in(pieces, input) is some(value) and not y.is_less(value) {
+      reaches_by(opposite, x.negated(), y.negated())
+    }
+  } by {
+    laws.negating_reverses_order(x, input)
+    prove value_in(opposite, input.negated()) == value_in(pieces, input)?.negated()
+    if value_in(pieces, input) is some(value) { laws.negating_reverses_order(value, y) }
+    unfold reaches_by(opposite, x.negated(), y.negated())
+  }
+
+  prove every input: Rational {
+    if not x.negated().is_less(input)
+        and value_in(opposite, input) is some(value)
+        and not value.is_less(y.negated()) {
+      drops_from(pieces, x, y)
+    }
+  } by {
+    laws.negating_reverses_order(x, input.negated())
+    if value_in(pieces, input.negated()) is some(value) { laws.negating_reverses_order(value, y) }
+    unfold drops_from(pieces, x, y)
+  }
+
+  unfold reaches_by(opposite, x.negated(), y.negated())
+  unfold drops_from(pieces, x, y)
+}
