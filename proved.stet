@@ -91,7 +91,6 @@ pub fn questions_follow_the_inverse(f: Piecewise, y: Fraction) -> Bool {
   back = f.inverse() catch _ { return true }
   x = back.at(y) else return true
   (least, most) = (ask(f, :least_to_reach), ask(f, :most_within))
-  prove f.value_at(x.value()) == some(y.value())
   proof if only_rises(f) {
     only_input_is_best(
       f,
@@ -143,7 +142,6 @@ pub fn ask(f: Piecewise, question: Question) -> Answers {
       matching_is_reaching(f, question, asked, bound)
     }
 
-    prove question.admits(outcome, asked) == can_match(f, question, asked, asked)
     bounds_settle_the_outcome(outcome, f, question, asked)
   }
 
@@ -202,8 +200,6 @@ proof fn matching_is_reaching(f: Piecewise, question: Question, asked: Rational,
     :most_within => drops_from(f.pieces, bound, asked)
     :lowest_from_here_on => drops_from(f.pieces, asked, bound)
     :highest_so_far => reaches_by(f.pieces, asked, bound)
-  } by {
-    cases question
   }
 }
 
@@ -224,12 +220,6 @@ proof fn bounds_settle_the_outcome(
       can_match(f, question, asked, offer) and question.admits(outcome, offer)
     }
   }
-
-  if outcome is :reached(best) | :approached(best) {
-    prove question.admits(outcome, best) == can_match(f, question, asked, best)
-  }
-
-  unfold is_true(outcome, f, question, asked)
 }
 
 proof fn only_input_is_best(
@@ -243,13 +233,7 @@ proof fn only_input_is_best(
   require is_true(outcome, f, question, y)
   claim outcome == :reached(x)
 
-  prove candidate(f, question, y, x) == some(x)
-  prove every other: Rational {
-    if candidate(f, question, y, other) is some(offer) { not question.prefers(offer, x) }
-  }
-
-  prove can_match(f, question, y, x)
-
+  // No candidate is better than x. So they aren't unbounded, and come near to no better limit.
   beyond = if question is :least_to_reach { laws.one_below(x) } else { laws.one_above(x) }
   prove not can_match(f, question, y, beyond)
   if outcome is :approached(limit) {
@@ -258,6 +242,4 @@ proof fn only_input_is_best(
       question.prefers(limit, between) and not can_match(f, question, y, between)
     }
   }
-
-  unfold is_true(outcome, f, question, y)
 }

@@ -181,7 +181,6 @@ fn Parts.push_highs(edit self, piece: Piece, outputs: Stretch, high: Cut, since:
       }
     } by {
       prove not outputs.to.is_left_of(piece.line.value_at(x)) or not stretch.holds(x)
-      unfold outputs.to.is_left_of(y)
       unfold outputs.to.is_left_of(piece.line.value_at(x))
     }
 
@@ -230,8 +229,6 @@ pub fn most_within(pieces: [Piece]) -> Parts {
     }
   } by {
     turning.drops_become_reaches(opposite, pieces, x, y)
-    prove found.outcome(y.negated())?.has_at_most(x.negated())
-      == some(reaches_by(opposite, x.negated(), y.negated()))
   }
 
   parts
@@ -256,8 +253,6 @@ pub fn lowest_from_here_on(pieces: [Piece]) -> Parts {
     }
   } by {
     turning.drops_become_reaches(opposite, pieces, x, y)
-    prove found.outcome(x.negated())?.has_at_least(y.negated())
-      == some(reaches_by(opposite, x.negated(), y.negated()))
   }
 
   parts
@@ -283,12 +278,6 @@ fn Parts.turned(self) -> Parts {
     unfold @outcome(asked.negated())
     if value_in(@reached, asked.negated()) is some(best) {
       laws.negating_reverses_order(best, bound.negated())
-      laws.negating_reverses_order(bound.negated(), best)
-    }
-
-    if value_in(@approached, asked.negated()) is some(limit) {
-      laws.negating_reverses_order(limit, bound.negated())
-      laws.negating_reverses_order(bound.negated(), limit)
     }
   }
 

@@ -42,8 +42,6 @@ pub proof fn nothing_is_reached(pieces: [Piece]) {
   require pieces.size == 0
   claim every x: Rational {
     every y: Rational { not reaches_by(pieces, x, y) }
-  } by {
-    unfold reaches_by(pieces, x, y)
   }
 }
 
@@ -72,23 +70,6 @@ proof fn reached_before_or_in(pieces: [Piece], index: Int, x: Rational, y: Ratio
   require are_in_order(pieces), 0 <= index < pieces.size
   claim reaches_by(pieces[..index + 1], x, y)
     == (reaches_by(pieces[..index], x, y) or reaches_in(pieces[index], x, y))
-
-  piece = pieces[index]
-  prove every input: Rational {
-    value_in(pieces[..index + 1], input)
-      == if piece.stretch.holds(input) {
-        some(piece.line.value_at(input))
-      } else {
-        value_in(pieces[..index], input)
-      }
-  }
-
-  prove every input: Rational {
-    if piece.stretch.holds(input) { value_in(pieces[..index], input) is none }
-  }
-
-  unfold reaches_by(pieces[..index + 1], x, y)
-  unfold reaches_by(pieces[..index], x, y)
 }
 
 proof fn piece_reaches(piece: Piece, outputs: Stretch, x: Rational, y: Rational) {
@@ -98,8 +79,6 @@ proof fn piece_reaches(piece: Piece, outputs: Stretch, x: Rational, y: Rational)
   (line, member) = (piece.line, piece.stretch.member())
   prove every input: Rational {
     if piece.stretch.holds(input) { outputs.holds(line.value_at(input)) }
-  } by {
-    line.flat_value(input)
   }
 
   if climbs_to(piece, outputs.to, x, y) {

@@ -31,15 +31,13 @@ pub proof fn drops_become_reaches(opposite: [Piece], pieces: [Piece], x: Rationa
   require is_turned(opposite, pieces)
   claim drops_from(pieces, x, y) == reaches_by(opposite, x.negated(), y.negated())
 
+  // An input that serves for either function serves for the other, once it's negated.
   prove every input: Rational {
     if not input.is_less(x) and value_in(pieces, input) is some(value) and not y.is_less(value) {
       reaches_by(opposite, x.negated(), y.negated())
     }
   } by {
-    laws.negating_reverses_order(x, input)
     prove value_in(opposite, input.negated()) == value_in(pieces, input)?.negated()
-    if value_in(pieces, input) is some(value) { laws.negating_reverses_order(value, y) }
-    unfold reaches_by(opposite, x.negated(), y.negated())
   }
 
   prove every input: Rational {
@@ -51,9 +49,5 @@ pub proof fn drops_become_reaches(opposite: [Piece], pieces: [Piece], x: Rationa
   } by {
     laws.negating_reverses_order(x, input.negated())
     if value_in(pieces, input.negated()) is some(value) { laws.negating_reverses_order(value, y) }
-    unfold drops_from(pieces, x, y)
   }
-
-  unfold reaches_by(opposite, x.negated(), y.negated())
-  unfold drops_from(pieces, x, y)
 }
