@@ -5,7 +5,9 @@
 
 must not panic
 
-import ./climbing { are_outputs, climbs_to, is_high, nothing_is_reached, one_more_piece }
+import ./climbing {
+  are_outputs, climbs_to, is_high, nothing_is_reached, one_more_piece, tracks_its_line,
+}
 import ./fraction { Fraction }
 import ./laws
 import ./line { Line }
@@ -33,6 +35,7 @@ pub spec fn Parts.outcome(self, asked: Rational) -> Outcome? {
   outcome_of(value_in(@reached, asked), value_in(@approached, asked), is_unbounded)
 }
 
+// No number on the right of the cut has an answer yet.
 spec fn Parts.end_by(self, cut: Cut) -> Bool {
   every asked: Rational {
     if cut.is_left_of(asked) { @outcome(asked) == some(:nothing) }
@@ -154,36 +157,8 @@ fn Parts.push_highs(edit self, piece: Piece, outputs: Stretch, high: Cut, since:
   }
 
   if piece.line.slope.sign() > 0 {
-    back = piece.line.inverse() else never
-    higher = part_above(outputs, high)
-    stretch = higher.image(back)
-    prove every x: Rational { stretch.holds(x) == higher.holds(piece.line.value_at(x)) }
-    prove every x: Rational {
-      stretch.from.is_left_of(x) == higher.from.is_left_of(piece.line.value_at(x))
-    }
-
-    prove every x: Rational {
-      stretch.holds(x) == (piece.stretch.holds(x) and high.is_left_of(piece.line.value_at(x)))
-    }
-
-    prove every x: Rational {
-      stretch.from.is_left_of(x)
-        == (piece.stretch.from.is_left_of(x) and high.is_left_of(piece.line.value_at(x)))
-    }
-
-    prove piece.stretch.holds(stretch.member())
-    prove every x: Rational { stretch.to.is_left_of(x) == piece.stretch.to.is_left_of(x) }
-    prove every x: Rational {
-      every y: Rational {
-        if stretch.holds(x) {
-          climbs_to(piece, outputs.to, x, y) == (not piece.line.value_at(x).is_less(y))
-        }
-      }
-    } by {
-      prove not outputs.to.is_left_of(piece.line.value_at(x)) or not stretch.holds(x)
-      unfold outputs.to.is_left_of(piece.line.value_at(x))
-    }
-
+    stretch = inputs_above(piece, outputs, high)
+    proof tracks_its_line(piece, outputs)
     @push_level(since, stretch.from, high, is_max: true)
     @push_reached(Piece { stretch, line: piece.line })
     piece.stretch.to
@@ -191,6 +166,27 @@ fn Parts.push_highs(edit self, piece: Piece, outputs: Stretch, high: Cut, since:
     @push_level(since, piece.stretch.from, high, is_max: true)
     piece.stretch.from
   }
+}
+
+// The inputs for which a piece that rises is above `high`.
+fn inputs_above(piece: Piece, outputs: Stretch, high: Cut) -> Stretch {
+  proved require piece.line.rises(), are_outputs(outputs, piece), high.precedes(outputs.to)
+  claim every x: Rational {
+    result.from.is_left_of(x)
+      == (piece.stretch.from.is_left_of(x) and high.is_left_of(piece.line.value_at(x)))
+  }
+
+  claim every x: Rational { result.to.is_left_of(x) == piece.stretch.to.is_left_of(x) }
+
+  higher = part_above(outputs, high)
+  inputs = higher.image(piece.line.inverse() else never)
+  prove every x: Rational {
+    inputs.holds(x) == higher.holds(piece.line.value_at(x))
+      and inputs.from.is_left_of(x) == higher.from.is_left_of(piece.line.value_at(x))
+  }
+
+  prove piece.stretch.holds(inputs.member())
+  inputs
 }
 
 fn outputs_of(piece: Piece) -> Stretch {

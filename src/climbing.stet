@@ -38,6 +38,21 @@ pub spec fn climbs_to(piece: Piece, top: Cut, x: Rational, y: Rational) -> Bool 
     and not (piece.line.rises() and piece.line.value_at(x).is_less(y))
 }
 
+// Inside a piece that rises, the highest value so far is the piece's own.
+pub proof fn tracks_its_line(piece: Piece, outputs: Stretch) {
+  require piece.line.rises(), are_outputs(outputs, piece)
+  claim every x: Rational {
+    every y: Rational {
+      if piece.stretch.holds(x) {
+        climbs_to(piece, outputs.to, x, y) == (not piece.line.value_at(x).is_less(y))
+      }
+    }
+  } by {
+    prove not outputs.to.is_left_of(piece.line.value_at(x)) or not piece.stretch.holds(x)
+    unfold outputs.to.is_left_of(piece.line.value_at(x))
+  }
+}
+
 pub proof fn nothing_is_reached(pieces: [Piece]) {
   require pieces.size == 0
   claim every x: Rational {
