@@ -80,6 +80,7 @@ fn main() {
 | `f.inverse()` | The function that undoes f. If two inputs share an output, it fails with a stretch of such `outputs`, and the stretches of `inputs` that give them. |
 | `f.compare(g)` | The stretches where f is `lower`, `equal` and `higher`. |
 | `f.inputs_giving(stretch)` | The stretches where f's value is in that stretch. |
+| `f.least_to_reach()`, `f.most_within()`, `f.lowest_from_here_on()`, `f.highest_so_far()` | The best input or value, for every number at once. See [Targets, budgets and best prices](#targets-budgets-and-best-prices). |
 
 A function may have gaps. The inverse of one that jumps has no value for the outputs that were
 skipped. Functions and fractions print as they're parsed, and JSON holds them as that text. A
@@ -93,6 +94,65 @@ and two or three if they have 17. A piece with short numbers takes about 500 byt
 There are no limits, so bound the size of text from outside. Reading it can take the square of its
 length. Arithmetic on two long numbers takes the square of their digits, for each piece that needs
 it. And composing functions that go up and down can multiply their numbers of pieces.
+
+## Targets, budgets and best prices
+
+A quota, a cap or a bulk discount repeats an output, so most real plans have no inverse. These four
+questions can be put to any function, and are never refused.
+
+| Call | For each | It finds |
+|-|-|-|
+| `f.least_to_reach()` | target y | The least input whose value is y or more. |
+| `f.most_within()` | budget y | The greatest input whose value is y or less. |
+| `f.lowest_from_here_on()` | x | The lowest value at any input that's x or more. |
+| `f.highest_so_far()` | x | The highest value at any input that's x or less. |
+
+Only inputs where f has a value count, but you can ask about any number, even in a gap or beyond f's
+ends. There isn't always a best one, so each call gives `Answers`, with three parts. A number is in
+just one of them, or in none if no input qualifies.
+
+- `reached` is a function that gives the best answer, where it can really be had.
+- `approached` is a function that gives a limit, where you can come as near to it as you like but
+  can't have it. If a discount starts above 10 kilos and not at 10, then 10.01 kilos cost less than
+  10.1, and 10.001 less again, so no order is the cheapest.
+- `unbounded` has the stretches where the candidates get better without limit, as when a budget
+  covers a capped price. They go from left to right, and no two touch.
+
+```stet
+import local/piecewise { Fraction, Piecewise }
+
+fn main() {
+  // A budget. Postage for x kilos is 5 up to 1 kilo, 8 below 2, and then grows until 30.
+  postage = Piecewise.parse("(0, 1]: 5; (1, 2): 8; [2, 30]: 4 x + 2")
+  heaviest = postage.most_within()
+
+  // As ever, a printed function calls its input x, though here that's the budget.
+  Console.print("{heaviest.reached}")
+  // [5, 8): 1; [10, 122]: 1/4 x - 1/2; (122, inf): 30
+
+  if heaviest.reached.at(Fraction(20)) is some(kilos) { Console.print("{kilos}") }
+  // 9/2
+
+  // 9 pays for any weight below 2 kilos, but not for 2. Less than 5 pays for nothing.
+  Console.print("{heaviest.approached}")
+  // [8, 10): 2
+
+  // A bulk discount. If you need between 20/3 and 10 kilos, it's cheaper to pay 80 for 10.
+  price = Piecewise.parse("[0, 10): 12 x; [10, inf): 8 x")
+  cheapest = price.lowest_from_here_on().reached
+  Console.print("{cheapest}")
+  // (-inf, 0]: 0; (0, 20/3]: 12 x; (20/3, 10]: 80; (10, inf): 8 x
+
+  // The most that this price buys is how much to order.
+  Console.print("{price.most_within().reached.compose(cheapest)}")
+  // (-inf, 0]: 0; (0, 20/3): x; [20/3, 10]: 10; (10, inf): x
+
+  // If 10 kilos don't get the discount, 80 is only approached.
+  above_ten = Piecewise.parse("[0, 10]: 12 x; (10, inf): 8 x")
+  Console.print("{above_ten.lowest_from_here_on().approached}")
+  // (20/3, 10]: 80
+}
+```
 
 ## What's proved
 
@@ -118,6 +178,11 @@ its standard library claim of themselves.
   two pieces share.
 - The stretches from `compare` and `inputs_giving` hold exactly the inputs that they should. They're
   in order, and no two in a list touch.
+- Each of the four questions gives every number its one true outcome. A reached answer can be had,
+  and no input that qualifies does better. An approached one can't be had or beaten, but candidates
+  come as near to it as you like. The unbounded stretches are in order, and no two touch.
+- For a function that only rises, `least_to_reach` and `most_within` both reach just what its
+  inverse gives, wherever that has a value.
 
 The proofs stop here:
 
