@@ -271,7 +271,6 @@ fn Parts.turned(self) -> Parts {
     every bound: Rational { parts.mirrors(self, asked, bound) }
   } by {
     unfold parts.outcome(asked)
-    unfold @outcome(asked.negated())
     if value_in(@reached, asked.negated()) is some(best) {
       laws.negating_reverses_order(best, bound.negated())
     }

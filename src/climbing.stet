@@ -47,9 +47,6 @@ pub proof fn tracks_its_line(piece: Piece, outputs: Stretch) {
         climbs_to(piece, outputs.to, x, y) == (not piece.line.value_at(x).is_less(y))
       }
     }
-  } by {
-    prove not outputs.to.is_left_of(piece.line.value_at(x)) or not piece.stretch.holds(x)
-    unfold outputs.to.is_left_of(piece.line.value_at(x))
   }
 }
 
@@ -103,7 +100,8 @@ proof fn piece_reaches(piece: Piece, outputs: Stretch, x: Rational, y: Rational)
     line.flat_value(early)
     line.flat_value(high)
     prove piece.stretch.holds(early) and not x.is_less(early)
-    prove piece.stretch.holds(high) and not line.value_at(high).is_less(y)
+
+    // One of the two is both.
     input = if x.is_less(high) { early } else { high }
     prove piece.stretch.holds(input)
       and not x.is_less(input)
