@@ -89,7 +89,7 @@ be infinite.
 
 `at` is a binary search. The other calls take about n log n steps for n pieces in and out. For two
 functions of 100,000 pieces that's up to about a second if their numbers have a few decimal places,
-and two or three if they have 17. A piece with short numbers takes about 500 bytes.
+and two to four if they have 17. A piece with short numbers takes about 500 bytes.
 
 There are no limits, so bound the size of text from outside. Reading it can take the square of its
 length. Arithmetic on two long numbers takes the square of their digits, for each piece that needs
