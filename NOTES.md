@@ -1,7 +1,9 @@
 # Notes
 
 ## Open questions about the spec
-None.
+- How should a number print if its decimal never ends, as with 1/3? "Print numbers as decimals"
+  doesn't say. Rounding it would break rules 1 and 8, and `0.(3)` would be a new spelling to read.
+  So it stays a fraction, even beside decimals, as in `[20/3, 7.5): 1/3 x + 0.5`.
 
 ## Rules that must always hold
 1. No number is ever rounded, and none is too large.
@@ -20,8 +22,16 @@ None.
     be had is never given as reached.
 12. For a function that only rises, least to reach and most within both give just what its inverse
     does, wherever the inverse has a value.
+13. A price that I typed as a decimal prints with the digits that I typed, apart from needless zeros.
+14. Text and JSON that were saved when numbers printed as fractions still give the same functions.
 
 ## Other rules that a user would notice
+- A number whose decimal ends prints as that decimal, in full, however long it is and however it was
+  typed or worked out. Any other prints as a fraction in lowest terms.
+- A decimal has a digit before its point, no zeros at its end, no exponent and no separators. A whole
+  number has no point. A refusal that quotes my text still quotes it as I typed it.
+- Rule 13 is about each number that a function keeps. Rule 3 still adds up like terms, and gives a
+  lone input a flat line, so `[2, 2]: 12.99 x` prints as `[2, 2]: 25.98`.
 - Any function whose outputs never repeat is inverted, even one that falls or jumps down.
 - An inverse has no value for an output that a jump skipped.
 - Sums, minimums, maximums and comparisons cover only the inputs where both functions have a value.
