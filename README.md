@@ -23,11 +23,11 @@ fn main() {
   // [0, 6]: 12 x; (6, 10): 7 x + 30; [10, 30]: 8 x; (30, inf): 7 x + 30
 
   if best.at(Fraction(13, 2)) is some(price) { Console.print("{price}") }
-  // 151/2
+  // 75.5
 
   commission = Piecewise.parse("[0, 100): 0.05 x; [100, inf): 0.05 x + 25")
   Console.print("{commission.compose(wholesaler)}")
-  // [0, 10): 7/20 x + 3/2; [10, inf): 7/20 x + 53/2
+  // [0, 10): 0.35 x + 1.5; [10, inf): 0.35 x + 26.5
 
   Console.print("{wholesaler.inverse()}")
   // [30, inf): 1/7 x - 30/7
@@ -55,7 +55,7 @@ right, and `:just_above(x)` to the left. `Stretch.between(from, to)` is what lie
 import local/piecewise { Fraction, Line, Piecewise, Tier }
 
 fn main() {
-  // Postage is 5 up to and including 5/2 kilos. Above that it jumps to 8, and grows by 2 a kilo.
+  // Postage is 5 up to and including 2.5 kilos. Above that it jumps to 8, and grows by 2 a kilo.
   limit = Fraction(5, 2)
   postage = Piecewise.of_tiers([
     Tier { from: :just_above(Fraction(0)), line: Line.flat(Fraction(5)) },
@@ -63,7 +63,7 @@ fn main() {
   ])
 
   Console.print("{postage}")
-  // (0, 5/2]: 5; (5/2, inf): 2 x + 3
+  // (0, 2.5]: 5; (2.5, inf): 2 x + 3
 }
 ```
 
@@ -128,10 +128,10 @@ fn main() {
 
   // As ever, a printed function calls its input x, though here that's the budget.
   Console.print("{heaviest.reached}")
-  // [5, 8): 1; [10, 122]: 1/4 x - 1/2; (122, inf): 30
+  // [5, 8): 1; [10, 122]: 0.25 x - 0.5; (122, inf): 30
 
   if heaviest.reached.at(Fraction(20)) is some(kilos) { Console.print("{kilos}") }
-  // 9/2
+  // 4.5
 
   // 9 pays for any weight below 2 kilos, but not for 2. Less than 5 pays for nothing.
   Console.print("{heaviest.approached}")

@@ -15,9 +15,9 @@ test "the demo prints exact answers" {
       (40, 50]: 9 x - 50
       (50, inf): 8 x
     The agent's pay for x kilos
-      [0, 40]: 7/20 x + 3/2
-      (40, 50): 9/20 x - 5/2
-      [50, inf): 9/20 x + 45/2
+      [0, 40]: 0.35 x + 1.5
+      (40, 50): 0.45 x - 2.5
+      [50, inf): 0.45 x + 22.5
     To earn 10, sell 170/7 kilos
     No order pays exactly 30
     To earn 50, sell 550/9 kilos

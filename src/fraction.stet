@@ -10,6 +10,7 @@ import big { Integer, Nat }
 import ./laws
 import ./lowest_terms
 import ./notation
+import ./printing
 import ./rational { Rational }
 import ./reading_back
 
@@ -174,12 +175,13 @@ pub fn Fraction.sign(self) -> Int {
 // Returns the nearest F64, as for drawing a graph, or none if that would be infinite.
 pub fn Fraction.to_float(self) -> F64? { @top.divide_to_float(@bottom) }
 
-// It prints as 5 or -2/3.
+// It prints as 5 or -0.25. If its decimal would never end, it prints as -2/3, and isn't rounded.
 pub Fraction is Shown {
   fn text(self) -> Text {
     claim result == reading_back.number_text(@value())
 
-    if @bottom.to_int() == 1 { "{@top}" } else { "{@top}/{@bottom}" }
+    if @bottom.to_int() == 1 { return "{@top}" }
+    printing.decimal_text(@top, @bottom.magnitude) else "{@top}/{@bottom}"
   }
 }
 

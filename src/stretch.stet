@@ -209,7 +209,7 @@ pub fn Stretch.image(self, line: Line) -> Stretch {
   if line.slope.sign() > 0 { Stretch { from, to } } else { Stretch { from: to, to: from } }
 }
 
-// It prints as an interval, such as "[0, 5/2)" or "(7, inf)". A square bracket includes its end.
+// It prints as an interval, such as "[0, 2.5)" or "(7, inf)". A square bracket includes its end.
 pub Stretch is Shown {
   fn text(self) -> Text {
     claim every x: Rational { notation.interval_holds(result, x) == some(@holds(x)) }

@@ -23,7 +23,7 @@ fn least_to_reach(text: Str) -> Text { shown(Piecewise.parse(text).least_to_reac
 
 test least_to_reach {
   commission                => "(-inf, 0]: 0; (0, 25]: 100; (25, 65]: 10 x - 150 |  | "
-  postage                   => "(8, 10]: 2; (10, 122]: 1/4 x - 1/2 | (-inf, 5]: 0; (5, 8]: 1 | "
+  postage                   => "(8, 10]: 2; (10, 122]: 0.25 x - 0.5 | (-inf, 5]: 0; (5, 8]: 1 | "
   scattered                 => "(-inf, 0]: 0; (0, 1): x; [1, 1]: 2 | (1, 2): 3 | "
   // Only the targets that the first piece meets are unbounded.
   "(-inf, 0]: 5; (0, 9): x" => "(5, 9): x |  | (-inf, 5]"
@@ -35,8 +35,8 @@ fn most_within(text: Str) -> Text { shown(Piecewise.parse(text).most_within()) }
 
 test most_within {
   commission        => "[25, 65): 10 x - 150 | [0, 25): 100 | [65, inf)"
-  discount          => "[0, 80): 1/12 x; [80, inf): 1/8 x |  | "
-  postage           => "[5, 8): 1; [10, 122]: 1/4 x - 1/2; (122, inf): 30 | [8, 10): 2 | "
+  discount          => "[0, 80): 1/12 x; [80, inf): 0.125 x |  | "
+  postage           => "[5, 8): 1; [10, 122]: 0.25 x - 0.5; (122, inf): 30 | [8, 10): 2 | "
   trains            => "[40, 55): 10; [55, inf): 30 |  | "
   scattered         => "[0, 1): x; [1, inf): 4 |  | "
   "(-inf, inf): -x" => " |  | (-inf, inf)"

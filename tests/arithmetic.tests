@@ -34,8 +34,8 @@ test "a function within a stretch has no other values" (sketch: Sketch) {
 
 test "a minimum and a maximum switch exactly where the lines cross" {
   (a, b) = (Piecewise.parse("[0, inf): 3 x"), Piecewise.parse("(-inf, 9): 1/2 x + 1"))
-  expect "{a.min(b)}" == "[0, 2/5]: 3 x; (2/5, 9): 1/2 x + 1"
-  expect "{a.max(b)}" == "[0, 2/5]: 1/2 x + 1; (2/5, 9): 3 x"
+  expect "{a.min(b)}" == "[0, 0.4]: 3 x; (0.4, 9): 0.5 x + 1"
+  expect "{a.max(b)}" == "[0, 0.4]: 0.5 x + 1; (0.4, 9): 3 x"
 }
 
 test "a minimum keeps a lone input where the other side owns the jump" {

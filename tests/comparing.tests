@@ -10,7 +10,7 @@ fn compared(first: Str, second: Str) -> Text {
 }
 
 test compared {
-  "[0, inf): 3 x", "(-inf, inf): x + 1"           => "[0, 1/2) | [1/2, 1/2] | (1/2, inf)"
+  "[0, inf): 3 x", "(-inf, inf): x + 1"           => "[0, 0.5) | [0.5, 0.5] | (0.5, inf)"
   // A stretch carries on through corners and jumps that don't change who is lower.
   "[0, 1): x; [1, 2]: -5; (2, 3): 1", "[0, 3]: 1" => "[0, 2] | (2, 3) | "
   // Touching isn't crossing.
@@ -36,6 +36,6 @@ test "each input is in the one list that fits its values" (a: Sketch, b: Sketch)
 
 test "a bulk discount can bring a price back within a budget" {
   price = Piecewise.parse("[0, 10): 3 x; [10, inf): 2 x")
-  expect "{price.inputs_giving(Stretch.at_most(Fraction(25)))}" == "[[0, 25/3], [10, 25/2]]"
+  expect "{price.inputs_giving(Stretch.at_most(Fraction(25)))}" == "[[0, 25/3], [10, 12.5]]"
   expect "{price.inputs_giving(Stretch.at_least(Fraction(20)))}" == "[[20/3, inf)]"
 }

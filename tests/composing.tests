@@ -21,7 +21,7 @@ test stepped {
 test "a composition has no value where the first step lands in a gap" {
   outer = Piecewise.parse("[0, 1): x; (1, 2]: 5")
   expect "{outer.compose(Piecewise.parse("(-inf, 7): 2 x; [7, 8]: 1"))}"
-    == "[0, 1/2): 2 x; (1/2, 1]: 5"
+    == "[0, 0.5): 2 x; (0.5, 1]: 5"
 }
 
 test "a composition applies its functions in turn" (outer: Sketch, inner: Sketch) {

@@ -7,7 +7,7 @@ fn inverse_or_refusal(text: Str) -> Text {
 }
 
 test inverse_or_refusal {
-  "[0, 1]: 2 x; (1, inf): 1/2 x + 3/2"  => "[0, 2]: 1/2 x; (2, inf): 2 x - 3"
+  "[0, 1]: 2 x; (1, inf): 1/2 x + 3/2"  => "[0, 2]: 0.5 x; (2, inf): 2 x - 3"
   // A jump leaves a gap, on the side that didn't own it.
   "[0, 1]: x; (1, 2]: x + 5"            => "[0, 1]: x; (6, 7]: x - 5"
   "[0, 1): x; [1, 1]: 3; (1, 2]: x + 5" => "[0, 1): x; [3, 3]: 1; (6, 7]: x - 5"
@@ -21,7 +21,7 @@ test inverse_or_refusal {
   "[0, 1]: x; (1, 2]: 2 - x"            => "the inputs in [0, 1) and (1, 2] share the outputs in [0, 1)"
   "[0, 1]: x; [5, 6]: x - 4"            => "the inputs in [1, 1] and [5, 5] share the output 1"
   // The pieces that clash needn't be neighbors.
-  "[0, 1]: x; [2, 2]: 9; [3, 3]: 1/2"   => "the inputs in [1/2, 1/2] and [3, 3] share the output 1/2"
+  "[0, 1]: x; [2, 2]: 9; [3, 3]: 1/2"   => "the inputs in [0.5, 0.5] and [3, 3] share the output 0.5"
 }
 
 test "a refusal prints every input that shares the output" {

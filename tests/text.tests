@@ -5,11 +5,10 @@ import ./sketches { Sketch }
 test "a number is whole, a fraction or an exact decimal" {
   expect Fraction.parse("-6/4") == Fraction(-3, 2) and Fraction.parse("+007") == Fraction(7)
   expect Fraction.parse("0.15") == Fraction(3, 20) and Fraction.parse("-.5") == Fraction(-1, 2)
-  expect "{Fraction(6, -4)} {Fraction(8, 2)}" == "-3/2 4"
+  expect "{Fraction(6, -4)} {Fraction(8, 2)}" == "-1.5 4"
 }
 
-expect "{Piecewise.parse("[0, 1000.001): 0.075 x + 0.0001")}"
-  == "[0, 1000001/1000): 3/40 x + 1/10000"
+expect "{Piecewise.parse("[0, 1000.001): 0.075 x + 0.0001")}" == "[0, 1000.001): 0.075 x + 0.0001"
 
 type Digit = u8 where it <= 9
 
@@ -37,8 +36,8 @@ test "a number can have any number of digits" {
 fn reprinted_line(text: Str) -> Text? { "{try Line.parse(text)}" }
 
 test reprinted_line {
-  "4 + 0.15 * x" => "3/20 x + 4"
-  " -x-1/2 "     => "-x - 1/2"
+  "4 + 0.15 * x" => "0.15 x + 4"
+  " -x-1/2 "     => "-x - 0.5"
   "+ 1x"         => "x"
   "x - x + 3"    => "3"
   ""             => none
@@ -78,7 +77,7 @@ test "a formula is the sum of its terms, however they're spelled" (first: Term, 
 fn reprinted_stretch(text: Str) -> Text? { "{try Stretch.parse(text)}" }
 
 test reprinted_stretch {
-  " [ 0,2.5 ) "  => "[0, 5/2)"
+  " [ 0,2.5 ) "  => "[0, 2.5)"
   "(-1, 1]"      => "(-1, 1]"
   "[3, 3]"       => "[3, 3]"
   "[-inf, +inf]" => "(-inf, inf)"
@@ -93,7 +92,7 @@ test reprinted_stretch {
 
 test "pieces are separated by semicolons or line breaks" {
   function = Piecewise.parse("(100, inf): 0.3 x;\r\n\n  [0, 100]: 0.5 x + 4\r\n")
-  expect "{function}" == "[0, 100]: 1/2 x + 4; (100, inf): 3/10 x"
+  expect "{function}" == "[0, 100]: 0.5 x + 4; (100, inf): 0.3 x"
 }
 
 test "blank text is the function that has no values" {
@@ -145,7 +144,7 @@ test "what's printed reads back, in JSON too" (sketch: Sketch) {
 test "JSON holds a function and a fraction as their text" {
   tariff =
     json.decode<Tariff>(`{"price": "[0, 2.5): 0.075 x; [2.5, inf): 4", "discount": "-0.125"}`)
-  expect json.encode(tariff) == `{"price":"[0, 5/2): 3/40 x; [5/2, inf): 4","discount":"-1/8"}`
+  expect json.encode(tariff) == `{"price":"[0, 2.5): 0.075 x; [2.5, inf): 4","discount":"-0.125"}`
 }
 
 test "JSON holds numbers of any length" {

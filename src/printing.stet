@@ -1,0 +1,33 @@
+// Writes out the numbers that aren't whole.
+
+must not panic
+
+import big { Integer, Nat }
+
+// Prices and rates have no more places than this, so Ints can work out their digits.
+const short_places = 18
+const short_scale = 1_000_000_000_000_000_000
+
+// Returns top / bottom as a decimal, or none if that would never end.
+pub fn decimal_text(top: Integer, bottom: Nat) -> Text? {
+  sign = if top.negative { "-" } else { "" }
+  if top.magnitude.to_u64() is some(size) and bottom.to_u64() is some(parts) {
+    if short_scale % parts == 0 {
+      places = Int(size % parts * (short_scale / parts)).zero_pad(short_places)
+      return "{sign}{size / parts}.{places.trim_end_chars("0")}"
+    }
+
+    // Its decimal would have ended by now, as explained below.
+    if parts <= 1 << short_places { return none }
+  }
+
+  // Each place takes a 2 or a 5 out of the denominator. So a decimal that ends does so within as
+  // many places as the denominator has bits.
+  count = bottom.bit_length()
+  factor = Nat.from_u64(10).pow(count).div_rem(bottom) else never
+  if not factor.remainder.is_zero() { return none }
+
+  units = top.magnitude.div_rem(bottom) else never
+  places = units.remainder.mul(factor.quotient).decimal().pad_start(count, '0')
+  "{sign}{units.quotient}.{places.trim_end_chars("0")}"
+}
