@@ -113,6 +113,20 @@ fn try_questions() {
   }
 }
 
+fn price(cents: Int) -> Text { "{cents / 100}.{(cents % 100).zero_pad(2)}" }
+
+// Every number has two places, and ends in an odd digit.
+fn try_prices() {
+  text = List
+    .filled_by(size, i => {
+      (from, to) = (price(250 * i + 25), price(250 * i + 275))
+      "[{from}, {to}): {price(1299 - 2 * (i % 400))} x + {price(1000 * i + 495)}"
+    })
+    .join("; ")
+  prices = Piecewise.parse(text)
+  if timed("print prices", () => "{prices}") != text { panic("the prices didn't print as typed") }
+}
+
 fn try_long_numbers() {
   // This is 26 KB of text.
   long = "0.{Integer.from_int(3).pow(30_000)}"
@@ -129,10 +143,15 @@ fn try_long_numbers() {
   })
 
   if value(decade, Fraction(10_000)) != Fraction(10_000) { panic("wrong balance") }
+
+  // Its numbers have 14,600 places.
+  printed = timed("print ten years of days", () => "{decade}")
+  if printed.has('/') or Piecewise.parse(printed) != decade { panic("wrong long decimals") }
 }
 
 fn main() {
   try_many_pieces()
   try_questions()
+  try_prices()
   try_long_numbers()
 }
