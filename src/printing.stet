@@ -4,25 +4,26 @@ must not panic
 
 import big { Integer, Nat }
 
-// Prices and rates have no more places than this, so Ints can work out their digits.
+// Prices and rates have no more places than this, so their digits need no big arithmetic.
 const short_places = 18
 const short_scale = 1_000_000_000_000_000_000
 
 // Returns top / bottom as a decimal, or none if that would never end.
+//
+// Each place takes a 2 or a 5 out of the denominator. So a decimal that ends does so within as many
+// places as its denominator has bits.
 pub fn decimal_text(top: Integer, bottom: Nat) -> Text? {
   sign = if top.negative { "-" } else { "" }
   if top.magnitude.to_u64() is some(size) and bottom.to_u64() is some(parts) {
     if short_scale % parts == 0 {
-      places = Int(size % parts * (short_scale / parts)).zero_pad(short_places)
-      return "{sign}{size / parts}.{places.trim_end_chars("0")}"
+      var text = "{sign}{size / parts}."
+      add_short_places(edit text, size % parts, parts)
+      return text
     }
 
-    // Its decimal would have ended by now, as explained below.
     if parts <= 1 << short_places { return none }
   }
 
-  // Each place takes a 2 or a 5 out of the denominator. So a decimal that ends does so within as
-  // many places as the denominator has bits.
   count = bottom.bit_length()
   factor = Nat.from_u64(10).pow(count).div_rem(bottom) else never
   if not factor.remainder.is_zero() { return none }
@@ -30,4 +31,13 @@ pub fn decimal_text(top: Integer, bottom: Nat) -> Text? {
   units = top.magnitude.div_rem(bottom) else never
   places = units.remainder.mul(factor.quotient).decimal().pad_start(count, '0')
   "{sign}{units.quotient}.{places.trim_end_chars("0")}"
+}
+
+// Adds the digits that follow the point in top / bottom, by long division.
+fn add_short_places(edit text: Text, top: u64, bottom: u64) {
+  var rest = top
+  while rest > 0 {
+    text.push('0' + u8(rest * 10 / bottom))
+    rest = rest * 10 % bottom
+  }
 }
