@@ -1,5 +1,7 @@
 // The proof that printed text means what it was printed from. Nothing here is ever compiled.
 
+import big
+import ./decimals
 import ./laws
 import ./notation {
   entries, is_blank, is_piece, piece_at, formula_at, interval_holds, last_term_start, number,
@@ -12,21 +14,49 @@ pub spec fn number_text(n: Rational) -> [u8] {
   opaque
 
   claim result.size > 0 and '0' <= result[result.size - 1] <= '9'
-  claim every c in result { c is '0'..='9' | '/' | '-' }
+  claim every c in result { c is '0'..='9' | '.' | '/' | '-' }
   claim every i in 0..result.size { (result[i] == '-') == (i == 0 and n.top < 0) }
 
   if n.bottom == 1 {
     signed_decimal(n.top)
+  } else if decimals.ends(n.bottom) {
+    proof has_remainder(n)
+    decimals.text(n.top, n.bottom)
   } else {
     signed_decimal(n.top) + "/" + decimal(n.bottom)
   }
 }
 
+proof fn has_remainder(n: Rational) { claim n.bottom == 1 or max(n.top, -n.top) % n.bottom > 0 }
+
 pub proof fn number_reads_back(n: Rational) {
   claim number(number_text(n)) == some(n)
 
-  decimal_back(max(n.top, -n.top))
-  decimal_back(n.bottom)
+  if n.bottom > 1 and decimals.ends(n.bottom) {
+    size = size_of(n)
+    decimal_reads_back(size)
+    text = decimals.text(size.top, size.bottom)
+    prove number_text(n) == if n.top < 0 { "-" + text } else { text }
+    prove ("-" + text)[1..] == text
+  } else {
+    decimal_back(max(n.top, -n.top))
+    decimal_back(n.bottom)
+  }
+}
+
+proof fn decimal_reads_back(n: Rational) {
+  require n.top >= 0, decimals.ends(n.bottom)
+  claim notation.unsigned_number(decimals.text(n.top, n.bottom)) == some(n)
+
+  (units, places) = (n.top / n.bottom, decimals.places_text(n.top % n.bottom, n.bottom))
+  (count, scale) = (notation.digits_value(places), big.power(10, places.size))
+  text = decimals.text(n.top, n.bottom)
+  prove not text.has('/')
+  prove text.cut('.') == (decimal(units), some(places))
+  decimal_back(units)
+  rational.of_plus(units, 1, count, scale)
+  rational.of_equal(units * scale + count, scale, n.top, n.bottom)
+  rational.of_parts(n)
 }
 
 // The text has none of the characters that end a stretch or a piece.
