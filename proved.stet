@@ -8,6 +8,7 @@ import ./src/inverting { is_repeated }
 import ./src/laws
 import ./src/questions { drops_from, reaches_by }
 import ./src/reading_back
+import ./src/typed_digits { without_needless_zeros }
 
 // A composition never differs from applying its two functions in turn.
 pub fn composing_is_applying_in_turn(outer: Piecewise, inner: Piecewise, x: Fraction) -> Bool {
@@ -60,6 +61,19 @@ pub fn printing_loses_no_digit(number: Fraction) -> Bool {
 
   proof reading_back.number_reads_back(number.value())
   Fraction.parse("{number}") == number
+}
+
+// A price that's typed as a decimal never comes back as a fraction, or with other digits. Equal
+// numbers print alike, so this covers every number that could have been typed as one.
+pub fn typed_digits_are_kept(typed: Str) -> Text? {
+  claim (result is none) == (Fraction.parse(typed) is none)
+  claim if result is some(printed) and not typed.bytes.has('/') {
+    printed == without_needless_zeros(typed)
+  }
+
+  price = try Fraction.parse(typed)
+  proof if not typed.bytes.has('/') { typed_digits.prints_as_typed(typed, price.value()) }
+  "{price}"
 }
 
 // A function that only rises is never refused an inverse.

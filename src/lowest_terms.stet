@@ -64,7 +64,7 @@ proof fn of_two_tops(first: Int, second: Int, bottom: Int) {
 }
 
 // The factor that reducing top / bottom takes out of both.
-spec fn canceled(top: Int, bottom: Int) -> Int {
+pub spec fn canceled(top: Int, bottom: Int) -> Int {
   opaque
 
   require bottom > 0

@@ -27,7 +27,7 @@ pub spec fn number_text(n: Rational) -> [u8] {
   }
 }
 
-proof fn has_remainder(n: Rational) { claim n.bottom == 1 or max(n.top, -n.top) % n.bottom > 0 }
+pub proof fn has_remainder(n: Rational) { claim n.bottom == 1 or max(n.top, -n.top) % n.bottom > 0 }
 
 pub proof fn number_reads_back(n: Rational) {
   claim number(number_text(n)) == some(n)
@@ -123,11 +123,11 @@ proof fn signs_read_back(body: [u8], x: Rational, value: Rational) {
   prove ("-" + body)[1..] == body and ("-" + body + " ")[1..] == body + " "
 }
 
-spec fn size_of(n: Rational) -> Rational {
+pub spec fn size_of(n: Rational) -> Rational {
   if n.top < 0 { n.negated() } else { n }
 }
 
-proof fn sign_and_size(n: Rational) {
+pub proof fn sign_and_size(n: Rational) {
   claim number_text(n)
     == if n.top < 0 { "-" + number_text(size_of(n)) } else { number_text(size_of(n)) }
 }
