@@ -87,6 +87,11 @@ skipped. Functions and fractions print as they're parsed, and JSON holds them as
 fraction's `to_float()` is the one call that rounds. It gives the nearest F64, or none if that would
 be infinite.
 
+A number prints as a decimal with no needless zeros, such as `12`, `0.07` or `-2.5`, however it was
+typed or worked out. Every place is printed, even if there are thousands. If its decimal would never
+end, it prints as a fraction, such as `20/3`, so that it still reads back exactly. Text and JSON
+that hold fractions such as `5/2` load as they always did.
+
 `at` is a binary search. The other calls take about n log n steps for n pieces in and out. For two
 functions of 100,000 pieces that's up to about a second if their numbers have a few decimal places,
 and two to four if they have 17. A piece with short numbers takes about 500 bytes.
@@ -167,6 +172,8 @@ its standard library claim of themselves.
 - A function made from pieces or tiers gives the values described, and no others. Pieces are refused
   only if two overlap, and tiers only if one is empty. The first empty tier is the one named.
 - A function or a fraction that's printed reads back the same.
+- A number that can be written as a decimal prints as one. If it was typed as one, it prints with
+  those digits, apart from needless zeros, and with a 0 before a point that had no digit there.
 - Functions that agree everywhere have identical pieces.
 - `add`, `sub`, `scale`, `min`, `max` and `within` give the right value at every input, and have
   none anywhere else.
@@ -190,6 +197,8 @@ The proofs stop here:
 - That `to_float` gives the nearest float is only tested, against exact arithmetic, with ties and
   with numbers beyond both ends of the floats.
 - JSON uses the proved printing and parsing, but the trip through JSON itself is only tested.
+- The proof about digits is for a number by itself. That a whole function spells its numbers the
+  same way is only tested, though their values are proved.
 - The wording of refusals is only tested, and so is which part of the text a `ParseError` quotes.
 - Speed is only tested. A script times functions of 100,000 pieces, a long formula and a long chain
   of compositions, loosely. Tests check that a long number combines with a short one in linear work.
