@@ -98,14 +98,12 @@ pub proof fn scaling(top: Int, bottom: Int, count: Int) {
 
   scaled = top * (power(10, count) / bottom)
   prove scaled * bottom == top * power(10, count)
-  prove 0 <= scaled < power(10, count)
   digits = decimal(scaled)
   few_digits(scaled, count)
   decimal_back(scaled)
   zeros = repeated_byte('0', count - digits.size)
   only_zeros(zeros)
   notation.without_point(zeros, digits)
-  prove digits.pad_start(count, '0') == zeros + digits
   dropping_zeros(zeros + digits, (zeros + digits).trim_end_chars("0").size, top, bottom)
 }
 
@@ -155,11 +153,9 @@ proof fn no_longer_places(short: [u8], long: [u8], top: Int, bottom: Int) {
   extra = long.size - short.size
   big.exponents_add(10, short.size, extra)
   prove digits_value(long) * bottom == digits_value(short) * power(10, extra) * bottom
+
+  // Any extra places would be zeros, so there are none.
   prove digits_value(long) == digits_value(short) * power(10, extra)
-  if extra > 0 {
-    prove digits_value(long) == 10 * (digits_value(short) * power(10, extra - 1))
-    prove long[long.size - 1] == '0'
-  }
 
   same_digits(short, long)
 }
@@ -181,7 +177,6 @@ pub proof fn division_step(digits: [u8], top: Int, bottom: Int) {
   }
 
   if digits.size > 0 {
-    prove digits_value(digits) > 0
     (first, others) = (Int(digits[0]) - 48, digits[1..])
     (value, scale) = (digits_value(others), power(10, others.size))
     notation.without_point(digits[..1], others)
@@ -189,8 +184,6 @@ pub proof fn division_step(digits: [u8], top: Int, bottom: Int) {
     below_one(others)
     rest = top * 10 - first * bottom
     prove value * bottom == rest * scale
-    prove 0 <= rest < bottom
-    prove top * 10 / bottom == first and top * 10 % bottom == rest
   }
 }
 

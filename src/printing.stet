@@ -21,8 +21,6 @@ pub fn decimal_text(top: Integer, bottom: Nat) -> Text? {
 
   sign = if top.negative { "-" } else { "" }
   if top.magnitude.to_u64() is some(size) and bottom.to_u64() is some(parts) {
-    prove power(10, short_places) == short_scale by { unfold power(10, short_places) 19 }
-    proof big.power_of_two_is_shift(short_places)
     proof decimals.ending_within(parts, short_places)
     if short_scale % parts == 0 {
       var text = "{sign}{size / parts}."
@@ -57,9 +55,10 @@ fn add_short_places(edit text: Text, top: u64, bottom: u64) {
   spec all = decimals.places_text(top, bottom)
   spec var done = 0
   var rest = top
-  proof decimals.division_step(all, rest, bottom)
   while rest > 0 {
     invariant 0 <= done <= all.size and text == old text + all[..done]
+
+    // The places that are left to write are those of rest / bottom.
     invariant rest < bottom and decimals.are_places(all[done..], rest, bottom)
     decreases all.size - done
 

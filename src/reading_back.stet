@@ -27,7 +27,7 @@ pub spec fn number_text(n: Rational) -> [u8] {
   }
 }
 
-pub proof fn has_remainder(n: Rational) { claim n.bottom == 1 or max(n.top, -n.top) % n.bottom > 0 }
+proof fn has_remainder(n: Rational) { claim n.bottom == 1 or max(n.top, -n.top) % n.bottom > 0 }
 
 pub proof fn number_reads_back(n: Rational) {
   claim number(number_text(n)) == some(n)

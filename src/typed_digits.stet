@@ -35,8 +35,6 @@ pub proof fn prints_as_typed(typed: [u8], n: Rational) {
   places = after_point else []
   unsigned_prints_as_typed(units, places, size)
   reading_back.sign_and_size(n)
-  reading_back.number_reads_back(size)
-  prove notation.number("0") == some(rational.whole(0))
   prove (number_text(size) == "0") == (size.top == 0)
 }
 
@@ -54,7 +52,6 @@ proof fn unsigned_prints_as_typed(units: [u8], places: [u8], n: Rational) {
   decimals.dropping_zeros(places, end.size, rest, n.bottom)
   decimals.places_are_unique(end, rest, n.bottom)
   decimals.division_step(end, rest, n.bottom)
-  reading_back.has_remainder(n)
   leading_zeros(units)
 }
 
@@ -80,7 +77,6 @@ proof fn leading_zeros(units: [u8]) {
   claim decimal(digits_value(units)) == if start.size == 0 { "0" } else { start }
 
   zeros = units[..units.size - start.size]
-  prove zeros + start == units
   decimals.only_zeros(zeros)
   notation.without_point(zeros, start)
   one_decimal(start)
