@@ -164,45 +164,48 @@ fn main() {
 These hold for every function and every rational input. They rely on what Stet's `big` package and
 its standard library claim of themselves.
 
-- No call runs forever, and none but `Fraction(n, 0)` panics, given enough memory and stack.
+- No call runs forever or panics, given enough memory and stack. The one exception is
+  `Fraction(n, 0)`, which is a caller's mistake and panics.
 - Fractions add, subtract, multiply, divide and compare exactly.
 - A function read from text gives the values that were written, to the last decimal place, and no
   others. Text is refused only if a piece is malformed or empty, or two overlap. src/notation.stet
   says what text means.
 - A function made from pieces or tiers gives the values described, and no others. Pieces are refused
-  only if two overlap, and tiers only if one is empty. The first empty tier is the one named.
+  only if two overlap. Tiers are refused only if one holds no input, as when they're out of order,
+  and the first such tier is named.
 - A function or a fraction that's printed reads back the same.
-- A number that can be written as a decimal prints as one. If it was typed as one, it prints with
-  those digits, apart from needless zeros, and with a 0 before a point that had no digit there.
+- A number by itself prints as a decimal, if its decimal ends. One that was typed as a decimal keeps
+  its digits, and only zeros are tidied: `2.50` prints as `2.5`, and `.5` as `0.5`.
 - Functions that agree everywhere have identical pieces.
-- `add`, `sub`, `scale`, `min`, `max` and `within` give the right value at every input, and have
-  none anywhere else.
+- `add`, `sub`, `scale`, `min`, `max` and `within` give the right value wherever there should be
+  one, and no value anywhere else.
 - A composition gives exactly the value of applying its two functions in turn, even at jumps.
-- An inverse gives x for y exactly when the function gives y for x. In a refusal, each output named
-  does come from two inputs, and the inputs named are exactly those that give these outputs. So a
-  function that only rises is never refused. If outputs repeat in several places, it names the
-  output of the leftmost flat piece that holds more than one input, or else the lowest outputs that
-  two pieces share.
+- An inverse gives x for y exactly when the function gives y for x. It's refused exactly when two
+  inputs share an output.
+- A refused inverse names outputs that really repeat, and exactly the inputs that give them. Other
+  outputs may repeat too. It picks the output of the leftmost flat piece that holds more than one
+  input, or else the lowest outputs that two pieces share.
 - The stretches from `compare` and `inputs_giving` hold exactly the inputs that they should. They're
   in order, and no two in a list touch.
 - Each of the four questions gives every number its one true outcome. A reached answer can be had,
   and no input that qualifies does better. An approached one can't be had or beaten, but candidates
   come as near to it as you like. The unbounded stretches are in order, and no two touch.
-- For a function that only rises, `least_to_reach` and `most_within` both reach just what its
-  inverse gives, wherever that has a value.
+- A function that only rises, and never stays level, always has an inverse. Wherever that inverse
+  has a value, `least_to_reach` and `most_within` both reach that value.
 
 The proofs stop here:
 
-- `Fraction(n, 0)` is a caller's mistake. It's checked at run time, and panics.
 - That `to_float` gives the nearest float is only tested, against exact arithmetic, with ties and
   with numbers beyond both ends of the floats.
 - JSON uses the proved printing and parsing, but the trip through JSON itself is only tested.
-- The proof about digits is for a number by itself. That a whole function spells its numbers the
-  same way is only tested, though their values are proved.
+- That a stretch or a whole function spells its numbers as they're spelled by themselves is only
+  tested, though their values are proved.
 - The wording of refusals is only tested, and so is which part of the text a `ParseError` quotes.
 - Speed is only tested. A script times functions of 100,000 pieces, a long formula and a long chain
   of compositions, loosely. Tests check that a long number combines with a short one in linear work.
-  Nothing checks how much memory a call holds at once.
+  Nothing times `min`, `max` or `compare` on numbers of thousands of digits, where they can take
+  minutes even if the other function's numbers are short. Nothing checks how much memory a call
+  holds at once.
 
 The tests also compare the operations with plain models, on generated functions. Some of those are
 small, and some have dozens of pieces and numbers beyond 64 bits.
