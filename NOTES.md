@@ -1,9 +1,7 @@
 # Notes
 
 ## Open questions about the spec
-- How should a number print if its decimal never ends, as with 1/3? "Print numbers as decimals"
-  doesn't say. Rounding it would break rules 1 and 8, and `0.(3)` would be a new spelling to read.
-  So it stays a fraction, even beside decimals, as in `[20/3, 7.5): 1/3 x + 0.5`.
+None.
 
 ## Rules that must always hold
 1. No number is ever rounded, and none is too large.
@@ -24,10 +22,14 @@
     does, wherever the inverse has a value.
 13. A price that I typed as a decimal prints with the digits that I typed, apart from needless zeros.
 14. Text and JSON that were saved when numbers printed as fractions still give the same functions.
+15. A filled function gives the first function's value wherever that has one, and the second's
+    everywhere else, even at jumps and lone inputs. Filling is never refused.
+16. Speed changes no answer. A shortcut gives the same exact pieces as the long way.
 
 ## Other rules that a user would notice
 - A number whose decimal ends prints as that decimal, in full, however long it is and however it was
-  typed or worked out. Any other prints as a fraction in lowest terms.
+  typed or worked out. Any other prints as a fraction in lowest terms, even beside decimals, as in
+  `[20/3, 7.5): 1/3 x + 0.5`.
 - A decimal has a digit before its point, no zeros at its end, no exponent and no separators. A whole
   number has no point. A refusal that quotes my text still quotes it as I typed it.
 - Rule 13 is about each number that a function keeps. Rule 3 still adds up like terms, and gives a
