@@ -74,7 +74,8 @@ fn main() {
 | `f.at(x)` | The value, or none if x is in no piece. |
 | `f.pieces` | The pieces, from left to right. |
 | `f == g` | Whether the two agree everywhere. |
-| `f.add(g)`, `f.sub(g)`, `f.min(g)`, `f.max(g)` | A function that has a value wherever both do. |
+| `f.add(g)`, `f.sub(g)`, `f.min(g)`, `f.max(g)` | A function that has a value only where both do. See [Filling gaps](#filling-gaps). |
+| `f.filled_from(g)` | f wherever it has a value, and g everywhere else. |
 | `f.scale(factor)`, `f.within(stretch)` | f times a number, and f on just that stretch. |
 | `f.compose(g)` | The function that takes x to f(g(x)). |
 | `f.inverse()` | The function that undoes f. If two inputs share an output, it fails with a stretch of such `outputs`, and the stretches of `inputs` that give them. |
@@ -99,6 +100,36 @@ and two to four if they have 17. A piece with short numbers takes about 500 byte
 There are no limits, so bound the size of text from outside. Reading it can take the square of its
 length. Arithmetic on two long numbers takes the square of their digits, for each piece that needs
 it. And composing functions that go up and down can multiply their numbers of pieces.
+
+## Filling gaps
+
+**`add`, `sub`, `min`, `max` and `compare` drop every input that only one of the two functions
+covers,** without telling you. So a supplier with a least order takes away the best price for small
+orders, and a bonus that starts at 100 takes away the pay below 100.
+
+`f.filled_from(g)` has f's value wherever f has one, and otherwise g's. It has no value where neither
+has, and is never refused.
+
+```stet
+import local/piecewise { Piecewise }
+
+fn main() {
+  // For a best price, fill the minimum from each offer.
+  shop = Piecewise.parse("[0, inf): 12 x")
+  bulk = Piecewise.parse("[10, inf): 8 x")
+  Console.print("{shop.min(bulk)}")
+  // [10, inf): 8 x
+
+  Console.print("{shop.min(bulk).filled_from(shop).filled_from(bulk)}")
+  // [0, 10): 12 x; [10, inf): 8 x
+
+  // For a bonus, fill it with 0 before you add it.
+  pay = Piecewise.parse("[0, inf): 12 x")
+  bonus = Piecewise.parse("[100, inf): 25").filled_from(Piecewise.parse("[0, inf): 0"))
+  Console.print("{pay.add(bonus)}")
+  // [0, 100): 12 x; [100, inf): 12 x + 25
+}
+```
 
 ## Targets, budgets and best prices
 
@@ -179,6 +210,9 @@ its standard library claim of themselves.
 - Functions that agree everywhere have identical pieces.
 - `add`, `sub`, `scale`, `min`, `max` and `within` give the right value wherever there should be
   one, and no value anywhere else.
+- A filled function gives the first function's value wherever that has one, and the second's
+  everywhere else. So a minimum that's filled from both offers prices every order that either takes,
+  at the lowest price on offer.
 - A composition gives exactly the value of applying its two functions in turn, even at jumps.
 - An inverse gives x for y exactly when the function gives y for x. It's refused exactly when two
   inputs share an output.

@@ -8,6 +8,7 @@ must terminate
 import ./src/answering
 import ./src/arranging { are_apart }
 import ./src/composing
+import ./src/filling
 import ./src/fraction
 import ./src/inverting { is_first_repeat, is_repeated }
 import ./src/laws
@@ -176,6 +177,13 @@ pub fn Piecewise.within(self, stretch: Stretch) -> Piecewise {
   }
 
   Piecewise { pieces: standardized(clipped(@pieces, stretch)) }
+}
+
+// This function wherever it has a value, and the other in its gaps and beyond its ends.
+pub fn Piecewise.filled_from(self, other: Piecewise) -> Piecewise {
+  claim every x: Rational { result.value_at(x) == (@value_at(x) else other.value_at(x)) }
+
+  Piecewise { pieces: filling.filled(@pieces, other.pieces) }
 }
 
 // The sum, which has a value wherever both functions do.

@@ -28,6 +28,18 @@ pub fn minimum_is_a_real_offer(f: Piecewise, g: Piecewise, x: Fraction) -> Bool 
   best.compare(a) <= 0 and best.compare(b) <= 0 and (best == a or best == b)
 }
 
+// Once its gaps are filled from both offers, the best price loses no order that either supplier
+// takes. It's still one that somebody offers, and nobody offers less.
+pub fn filled_minimum_loses_no_order(f: Piecewise, g: Piecewise, x: Fraction) -> Bool {
+  claim result
+
+  (first, second) = (f.at(x), g.at(x))
+  best = f.min(g).filled_from(f).filled_from(g).at(x) else return first is none and second is none
+  if first is some(a) and a.compare(best) < 0 { return false }
+  if second is some(b) and b.compare(best) < 0 { return false }
+  first == best or second == best
+}
+
 // Nobody is told that a function is lower at an input where it isn't.
 pub fn lower_means_lower(f: Piecewise, g: Piecewise, index: Size, x: Fraction) -> Bool {
   claim result

@@ -113,6 +113,22 @@ fn try_questions() {
   }
 }
 
+// Each piece of the first function is followed by a gap, which the staircase fills.
+fn try_filling() {
+  dashes = Piecewise(List.filled_by(size, i => Piece {
+    stretch: Stretch.between(:just_below(Fraction(2 * i)), :just_above(Fraction(2 * i + 1)))
+      else never,
+    line: Line.flat(Fraction(-1 - i)),
+  }))
+
+  stairs = staircase(Fraction(7, 3))
+  filled = timed("filled_from", () => dashes.filled_from(stairs))
+  for step in 0..4 * size by 997 {
+    x = Fraction(step, 2)
+    if filled.at(x) != (dashes.at(x) else stairs.at(x)) { panic("wrong filling at {x}") }
+  }
+}
+
 fn price(cents: Int) -> Text { "{cents / 100}.{(cents % 100).zero_pad(2)}" }
 
 // Every number has two places, and ends in an odd digit.
@@ -152,6 +168,7 @@ fn try_long_numbers() {
 fn main() {
   try_many_pieces()
   try_questions()
+  try_filling()
   try_prices()
   try_long_numbers()
 }
