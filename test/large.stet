@@ -165,10 +165,31 @@ fn try_long_numbers() {
   if printed.has('/') or Piecewise.parse(printed) != decade { panic("wrong long decimals") }
 }
 
+// The value at x, to four places.
+fn about(function: Piecewise, x: Int) -> Text {
+  (value(function, Fraction(x)).to_float() else never).to_fixed(4)
+}
+
+// Each supplier's numbers are short, but the total's grow to 2,325 digits.
+fn try_supply_curves() {
+  total = timed("add 1,500 supply curves", () => {
+    var sum = Piecewise.parse("[0, inf): 0")
+    for i in 1..=1500 {
+      price = Piecewise.parse("[0, inf): {Fraction(10_000 + i, 10_000)} x + {i}")
+      sum = sum.add(price.inverse().filled_from(Piecewise.parse("[0, {i}): 0")))
+    }
+
+    sum
+  })
+
+  if total.pieces.size != 1501 or about(total, 2000) != "1770650.5007" { panic("wrong supply") }
+}
+
 fn main() {
   try_many_pieces()
   try_questions()
   try_filling()
   try_prices()
   try_long_numbers()
+  try_supply_curves()
 }
