@@ -3,8 +3,9 @@
 // Each step of `big` allocates its answer, so bytes measure that work without a clock.
 
 import big { Integer }
-import piecewise { Fraction, Line, Piecewise, Stretch }
+import piecewise { Fraction, Line, Piecewise, Stretch, Tier }
 import sim
+import ./sketches { Height, Slope }
 
 // A fraction whose numerator and denominator each have about this many bytes.
 fn long_fraction(bytes: Size) -> Fraction {
@@ -12,8 +13,11 @@ fn long_fraction(bytes: Size) -> Fraction {
 }
 
 // Ten times the digits should take ten times the work. Their square would take a hundred.
-fn expect_linear(work: fn(Fraction)) {
-  (long, longer) = (long_fraction(100), long_fraction(1000))
+fn expect_linear(work: fn(Fraction)) { expect_linear_on(number => number, work) }
+
+// The same, for work on something that's made from the long number. Making it isn't counted.
+fn expect_linear_on<T: Owned>(make: fn(Fraction) -> T, work: fn(T)) {
+  (long, longer) = (make(long_fraction(100)), make(long_fraction(1000)))
   expect sim.bytes_allocated(() => work(longer)) <= 15 * sim.bytes_allocated(() => work(long))
 }
 
@@ -48,4 +52,42 @@ test "so does composing a long line that crosses no breakpoint" (slope: i8, heig
     long = Line { slope: number.mul(Fraction(direction)), intercept: number.add(Fraction(1)) }
     _ = outer.compose(Piecewise.straight(long).within(inputs))
   })
+}
+
+// How a tier starts: which side owns its breakpoint, its slope, and how far it jumps, if at all.
+type Step { is_owned_by_left: Bool, slope: Slope, jump: Height }
+
+// Five tiers, which start at `start` and are 1 apart.
+fn tiered(steps: [Step; 5], start: Fraction) -> Piecewise {
+  var tiers = List<Tier>(), line = Line.flat(Fraction(0))
+  for i, step in steps {
+    x = start.add(Fraction(i))
+    line = Line.through(x, line.at(x).add(Fraction(step.jump)), Fraction(step.slope, 2))
+    tiers.push(Tier {
+      from: if step.is_owned_by_left { :just_above(x) } else { :just_below(x) },
+      line,
+    })
+  }
+
+  Piecewise.of_tiers(tiers) catch _ { panic("the tiers are out of order") }
+}
+
+// Every slope and every intercept is long, as in a total of many functions. No breakpoint is shared
+// with a function that starts at a whole number, so no answer has a lone input to work out.
+fn long_tiered(steps: [Step; 5], number: Fraction) -> Piecewise {
+  line = Line { slope: number.add(Fraction(9)), intercept: number.mul(Fraction(11, 13)) }
+  tiered(steps, Fraction(1, 3)).add(Piecewise.straight(line))
+}
+
+test "adding a short function to a long one takes linear work, at corners and at jumps" (
+  a: [Step; 5],
+  b: [Step; 5],
+) {
+  short = tiered(a, Fraction(0))
+  expect_linear_on(
+    number => long_tiered(b, number),
+    long => {
+      _ = (long.add(short), short.add(long), long.within(Stretch.at_most(Fraction(4))))
+    },
+  )
 }
