@@ -172,6 +172,16 @@ pub fn Fraction.sign(self) -> Int {
   @top.sign()
 }
 
+// How many bits the longer of its two parts takes.
+internal fn Fraction.bit_length(self) -> Int {
+  max(@top.magnitude.bit_length(), @bottom.magnitude.bit_length())
+}
+
+// This times a whole number, rounded down.
+internal fn Fraction.floor_times(self, factor: Int) -> Integer {
+  (@top.mul_int(factor).div_rem_floor(@bottom) else never).quotient
+}
+
 // Returns the nearest F64, as for drawing a graph, or none if that would be infinite.
 pub fn Fraction.to_float(self) -> F64? { @top.divide_to_float(@bottom) }
 

@@ -2,6 +2,7 @@
 
 must not panic
 
+import ./estimating { meet_at }
 import ./line { Line }
 import ./notation
 import ./rational { Rational }
@@ -123,7 +124,8 @@ pub fn push(edit pieces: List<Piece>, take piece: Piece) {
   if edit pieces.last() is some(last)
       and last.stretch.to == piece.stretch.from
       and piece.stretch.from.number() is some(x)
-      and last.line.at(x) == piece.line.at(x) {
+      and not last.keeps_end_from(piece.line)
+      and meet_at(last.line, piece.line, x) {
     if last.stretch.only_number() is not none or last.line == piece.line {
       last = Piece { stretch: spanning(last.stretch.from, piece.stretch.to), line: piece.line }
       return
@@ -138,6 +140,12 @@ pub fn push(edit pieces: List<Piece>, take piece: Piece) {
   } else {
     pieces.push(piece)
   }
+}
+
+// A piece of many inputs that owns its end keeps it from any other line, whether or not they meet
+// there. Standard form writes every corner this way, so most corners need no arithmetic.
+fn Piece.keeps_end_from(self, next: Line) -> Bool {
+  @stretch.to is :just_above(_) and @stretch.only_number() is none and @line != next
 }
 
 fn spanning(take from: Cut, take to: Cut) -> Stretch {
