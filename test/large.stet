@@ -143,6 +143,12 @@ fn try_prices() {
   if timed("print prices", () => "{prices}") != text { panic("the prices didn't print as typed") }
 }
 
+fn day_by_day(day: Piecewise, days: Size) -> Piecewise {
+  var total = copy day
+  for _ in 1..days { total = day.compose(total) }
+  total
+}
+
 fn try_long_numbers() {
   // This is 26 KB of text.
   long = "0.{Integer.from_int(3).pow(30_000)}"
@@ -152,11 +158,7 @@ fn try_long_numbers() {
 
   // Each day adds interest and takes a fee, which cancel out for a balance of 10,000.
   day = Piecewise.parse("(-inf, inf): 1.0003 x - 3")
-  decade = timed("compose ten years of days", () => {
-    var total = copy day
-    for _ in 1..3650 { total = day.compose(total) }
-    total
-  })
+  decade = timed("compose ten years of days", () => day_by_day(day, 3650))
 
   if value(decade, Fraction(10_000)) != Fraction(10_000) { panic("wrong balance") }
 
@@ -185,6 +187,31 @@ fn try_supply_curves() {
   if total.pieces.size != 1501 or about(total, 2000) != "1770650.5007" { panic("wrong supply") }
 }
 
+// The balance is one piece, whose numbers have 14,600 places.
+fn try_balance_and_tiers() {
+  balance = day_by_day(Piecewise.parse("(-inf, inf): 1.0003 x - 2"), 3650)
+  tiers =
+    Piecewise.parse(List.filled_by(1000, i => "[{100 * i}, {100 * i + 100}): 3 x - {i}").join(";"))
+  found = timed("compare a balance with tiers", () => balance.compare(tiers))
+  if "{found.lower} {found.equal} {found.higher}" != "[[0, 100000)] [] []" {
+    panic("wrong comparison of a balance")
+  }
+
+  lower = timed("min of a balance and tiers", () => balance.min(tiers))
+  if lower.pieces.size != 1 or about(lower, 50_000) != "136176.6468" {
+    panic("wrong minimum of a balance")
+  }
+
+  if timed("max of a balance and tiers", () => balance.max(tiers)) != tiers {
+    panic("wrong maximum of a balance")
+  }
+
+  sum = timed("add a balance and tiers", () => balance.add(tiers))
+  if sum.pieces.size != 1000 or about(sum, 50_000) != "285676.6468" {
+    panic("wrong sum of a balance")
+  }
+}
+
 fn main() {
   try_many_pieces()
   try_questions()
@@ -192,4 +219,5 @@ fn main() {
   try_prices()
   try_long_numbers()
   try_supply_curves()
+  try_balance_and_tiers()
 }
