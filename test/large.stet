@@ -212,6 +212,32 @@ fn try_balance_and_tiers() {
   }
 }
 
+// As README.md shows it.
+fn by_doubling(day: Piecewise, days: Size) -> Piecewise {
+  var total = Piecewise.straight(Line.proportional(Fraction(1))), span = copy day, left = days
+  while left > 0 {
+    if left % 2 == 1 { total = span.compose(total) }
+    left /= 2
+    if left > 0 { span = span.compose(span) }
+  }
+
+  total
+}
+
+// Each day adds a piece, and every piece's ends and line are long.
+fn try_tiered_rate() {
+  day = Piecewise.parse("[0, 10000]: 1.0001 x; (10000, inf): 1.0002 x - 1")
+  total = timed("compose two years of a tiered rate", () => day_by_day(day, 730))
+  if (total.pieces.size, about(total, 9500), about(total, 20_000))
+      != (731, "10221.7984", "22357.6894") {
+    panic("wrong tiered balance")
+  }
+
+  if timed("double up to two years", () => by_doubling(day, 730)) != total {
+    panic("doubling gave another function")
+  }
+}
+
 fn main() {
   try_many_pieces()
   try_questions()
@@ -219,5 +245,6 @@ fn main() {
   try_prices()
   try_long_numbers()
   try_supply_curves()
+  try_tiered_rate()
   try_balance_and_tiers()
 }
