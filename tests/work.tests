@@ -91,3 +91,41 @@ test "adding a short function to a long one takes linear work, at corners and at
     },
   )
 }
+
+// The long function is far above the short one, so none of these answers has a new number in it.
+test "comparing a long function with a short one takes linear work, if they don't cross" (
+  a: [Step; 5],
+  b: [Step; 5],
+) {
+  short = tiered(a, Fraction(0))
+  expect_linear_on(
+    number => long_tiered(b, number),
+    long => {
+      for (f, g) in [(long, short), (short, long)] {
+        _ = (f.compare(g), f.min(g), f.max(g), f.sub(g))
+      }
+
+      _ = long.inputs_giving(Stretch.more_than(Fraction(7)))
+    },
+  )
+}
+
+// Its breakpoints are long too, as they are after many days of a tiered rate.
+test "so does feeding a long function into a short one, if it crosses no breakpoint" (
+  a: [Step; 5],
+  b: [Step; 5],
+  falls: Bool,
+) {
+  short = tiered(a, Fraction(0))
+  expect_linear_on(
+    number => {
+      shift = Line {
+        slope: Fraction(if falls { -1 } else { 1 }),
+        intercept: Fraction(1).div(number) else never,
+      }
+
+      long_tiered(b, number).compose(Piecewise.straight(shift))
+    },
+    long => { _ = (short.compose(long), long.scale(Fraction(-3, 7))) },
+  )
+}
