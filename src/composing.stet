@@ -2,11 +2,13 @@
 
 must not panic
 
+import ./estimating { rough_image }
 import ./line { Line }
 import ./pieces {
   Piece, are_in_order, are_standard, clipped, nothing_from_piece_on, push, value_in,
 }
 import ./rational { Rational }
+import ./stretch { Stretch }
 
 // What the pieces give for an input that may be missing.
 spec fn applied(pieces: [Piece], input: Rational?) -> Rational? { value_in(pieces, try input) }
@@ -47,13 +49,7 @@ fn push_composed(edit out: List<Piece>, outer: [Piece], inner: Piece) {
       }
   }
 
-  outputs = inner.stretch.image(inner.line)
-  reached = clipped(outer, outputs)
-  prove every x: Rational {
-    if inner.stretch.holds(x) { outputs.holds(inner.line.value_at(x)) }
-  } by {
-    inner.line.flat_value(x)
-  }
+  (outputs, reached) = landing(outer, inner)
 
   // A piece that lands inside one outer piece keeps its stretch. Working that out again from the
   // inverse would take the square of the line's digits, at each step of a chain.
@@ -78,6 +74,18 @@ fn push_composed(edit out: List<Piece>, outer: [Piece], inner: Piece) {
   }
 
   push_crossing(edit out, reached, inner)
+}
+
+// A stretch that holds an inner piece's outputs, and the parts of the outer pieces that are in it.
+// It holds other numbers too only if it's all inside one outer piece, or all in a gap.
+fn landing(outer: [Piece], inner: Piece) -> (Stretch, List<Piece>) {
+  if rough_image(inner.stretch, inner.line) is some(around) {
+    near = clipped(outer, around)
+    if near.is_empty() or near[0].stretch == around { return (around, near) }
+  }
+
+  outputs = inner.stretch.image(inner.line)
+  (outputs, clipped(outer, outputs))
 }
 
 // Adds a piece for each of the parts that a sloping inner piece reaches.

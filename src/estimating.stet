@@ -8,6 +8,8 @@ must not panic
 import big { Integer }
 import ./fraction { Fraction }
 import ./line { Line }
+import ./rational { Rational }
+import ./stretch { Cut, Stretch }
 
 // Each number is rounded down to a multiple of 1 / scale.
 const scale = 1 << 62
@@ -53,4 +55,40 @@ pub fn meet_at(a: Line, b: Line, x: Fraction) -> Bool {
   }
 
   a.at(x) == b.at(x)
+}
+
+// A stretch with short ends that holds all the values that a long line gives on these inputs, and
+// a little more. Returns none if the exact values are as quick to find.
+pub fn rough_image(inputs: Stretch, line: Line) -> Stretch? {
+  claim if result is some(outputs) {
+    every x: Rational {
+      if inputs.holds(x) { outputs.holds(line.value_at(x)) }
+    }
+  }
+
+  if line.slope.sign() == 0 or not is_long(line) { return none }
+  rough = rounded(line)
+  (lowest, highest) = if line.slope.sign() > 0 {
+    (inputs.from, inputs.to)
+  } else {
+    (inputs.to, inputs.from)
+  }
+
+  from: Cut = if lowest.number() is some(x) {
+    :just_below(unscaled(rough.at(x).low))
+  } else {
+    :minus_infinity
+  }
+
+  to: Cut = if highest.number() is some(x) {
+    :just_above(unscaled(rough.at(x).high))
+  } else {
+    :plus_infinity
+  }
+
+  Stretch.between(from, to)
+}
+
+fn unscaled(bound: Integer) -> Fraction {
+  Fraction.of(bound, Integer.from_int(scale).mul_int(scale)) else never
 }

@@ -22,3 +22,12 @@ test "long lines meet only if there's no gap at all" (
   b = Line.through(x, y.fraction().add(gap), second.fraction())
   expect meet_at(a, b, x) == (gap == Fraction(0))
 }
+
+test "a rough image holds the exact one" (slope: Long, intercept: Long, a: Long, b: Long) {
+  line = Line { slope: slope.fraction(), intercept: intercept.fraction() }
+  from: Cut = if each(false, true) { :minus_infinity } else { :just_below(a.fraction()) }
+  to: Cut = if each(false, true) { :plus_infinity } else { :just_above(b.fraction()) }
+  inputs = Stretch.between(from, to) else return
+  exact = inputs.image(line)
+  expect rough_image(inputs, line) is some(around) and around.intersection(exact) == exact
+}
