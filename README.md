@@ -131,6 +131,36 @@ fn main() {
 }
 ```
 
+## Compounding over many days
+
+Feeding the total so far into one more day visits all of its pieces every day. Feeding a span of days
+into itself doubles it, so 730 days take 15 compositions and not 729. Both ways give the same
+function.
+
+```stet
+import local/piecewise { Fraction, Line, Piecewise }
+
+fn by_doubling(day: Piecewise, days: Size) -> Piecewise {
+  var total = Piecewise.straight(Line.proportional(Fraction(1))), span = copy day, left = days
+  while left > 0 {
+    if left % 2 == 1 { total = span.compose(total) }
+    left /= 2
+    if left > 0 { span = span.compose(span) }
+  }
+
+  total
+}
+
+fn main() {
+  day = Piecewise.parse("[0, 10000]: 1.0001 x; (10000, inf): 1.0002 x - 1")
+  two_years = by_doubling(day, 730)
+  if two_years.at(Fraction(9500))?.to_float() is some(balance) {
+    Console.print("{two_years.pieces.size} pieces, and 9500 grows to {balance.to_fixed(4)}")
+  }
+  // 731 pieces, and 9500 grows to 10221.7984
+}
+```
+
 ## Targets, budgets and best prices
 
 A quota, a cap or a bulk discount repeats an output, so most real plans have no inverse. These four
