@@ -210,6 +210,13 @@ fn try_balance_and_tiers() {
   if sum.pieces.size != 1000 or about(sum, 50_000) != "285676.6468" {
     panic("wrong sum of a balance")
   }
+
+  // Here each breakpoint of the answer is a new long number, which has to be put in lowest terms.
+  both = timed("feed a balance into tiers", () => tiers.compose(balance))
+  x = Fraction(30_000)
+  if both.pieces.size != 1000 or value(both, x) != value(tiers, value(balance, x)) {
+    panic("wrong tier for a balance")
+  }
 }
 
 // As README.md shows it.
