@@ -2,8 +2,9 @@
 // chains do that once for each step, so any more would make them take the cube of their length.
 // Each step of `big` allocates its answer, so bytes measure that work without a clock.
 
-import big { Integer }
+import big { Integer, Nat }
 import piecewise { Fraction, Line, Piecewise, Stretch, Tier }
+import random
 import sim
 import ./sketches { Height, Slope }
 
@@ -128,4 +129,19 @@ test "so does feeding a long function into a short one, if it crosses no breakpo
     },
     long => { _ = (short.compose(long), long.scale(Fraction(-3, 7))) },
   )
+}
+
+// Some answers have new long numbers in them. Euclid's algorithm by itself would make a pass over
+// the digits for every bit or two of those, and allocate them about once for each bit.
+test "putting two long numbers in lowest terms takes far fewer passes than they have bits" (
+  seed: u64,
+) {
+  var rng = random.new(seed)
+  bytes = 2000
+  [top, bottom] = List.filled_by(
+    2,
+    _ => Nat.from_bytes(List.filled_by(bytes, _ => u8(rng.below(256)))).to_integer(),
+  ) else never
+  passes = sim.bytes_allocated(() => { _ = Fraction.of(top, bottom) }) / bytes
+  expect passes <= 8 * bytes / 4
 }
