@@ -7,6 +7,7 @@
 must not panic
 
 import big { Integer, Nat }
+import ./divisors { common_divisor, short_divisor }
 import ./laws
 import ./lowest_terms
 import ./notation
@@ -258,16 +259,7 @@ fn reduced_ints(top: Int, bottom: Int) -> Fraction {
   require top > Int.min_value(), bottom > 0
   claim result.value() == rational.of(top, bottom)
 
-  var common = top.abs(), rest = bottom
-  while rest > 0 {
-    invariant common >= 0
-      and rest >= 0
-      and rational.gcd(common, rest) == rational.gcd(max(top, -top), bottom)
-    decreases rest
-
-    (common, rest) = (rest, common % rest)
-  }
-
+  common = Int(short_divisor(u64(top.abs()), u64(bottom)))
   size = top.abs() / common
   (low_top, low_bottom) = (if top < 0 { -size } else { size }, bottom / common)
   prove low_top == rational.of(top, bottom).top and low_bottom == rational.of(top, bottom).bottom
@@ -293,22 +285,7 @@ fn divided(number: Integer, divisor: Nat) -> Integer {
       number.magnitude.value() / divisor.value()
     }
 
+  if divisor.to_u64() == 1 { return number }
   division = number.magnitude.div_rem(divisor) else never
   Integer.from_sign_and_magnitude(number.negative, division.quotient)
-}
-
-// This is Euclid's algorithm. `Nat.gcd` has no claims, and `==` depends on the answer.
-fn common_divisor(first: Nat, second: Nat) -> Nat {
-  claim result.value() == rational.gcd(first.value(), second.value())
-  claim terminates
-
-  var a = copy first, b = copy second
-  while a.div_rem(b) is some(division) {
-    invariant rational.gcd(a.value(), b.value()) == rational.gcd(first.value(), second.value())
-    decreases b.value()
-
-    (a, b) = (b, division.remainder)
-  }
-
-  a
 }

@@ -1,0 +1,75 @@
+// Finds greatest common divisors. `Nat.gcd` has no claims, and `==` on fractions depends on the
+// answer.
+
+must not panic
+
+import big { Nat }
+import ./rational { gcd }
+
+// This is Euclid's algorithm, which takes a pass over both numbers for every bit or two. While
+// they're long, Lehmer's shortcut does about 30 bits at a time.
+pub fn common_divisor(first: Nat, second: Nat) -> Nat {
+  claim result.value() == gcd(first.value(), second.value())
+  claim terminates
+
+  var a = copy first, b = copy second
+  while not b.is_zero() {
+    invariant gcd(a.value(), b.value()) == gcd(first.value(), second.value())
+    decreases b.value()
+
+    if b.to_u64() == 1 { return b }
+    if a.to_u64() is some(x) and b.to_u64() is some(y) { return Nat.from_u64(short_divisor(x, y)) }
+    (a, b) = shortcut(a, b) else (b, (a.div_rem(b) else never).remainder)
+  }
+
+  a
+}
+
+pub fn short_divisor(first: u64, second: u64) -> u64 {
+  claim result == gcd(first, second)
+
+  var a = first, b = second
+  while b > 0 {
+    invariant gcd(a, b) == gcd(first, second)
+    decreases b
+
+    (a, b) = (b, a % b)
+  }
+
+  a
+}
+
+// Takes the steps that the leading bits of two numbers call for, all at once. Those are only a
+// guess, but any steps keep the divisor. Returns none if they don't make b smaller.
+fn shortcut(a: Nat, b: Nat) -> (Nat, Nat)? {
+  claim if result is some((c, d)) {
+    d.value() < b.value() and gcd(c.value(), d.value()) == gcd(a.value(), b.value())
+  }
+
+  shift = try Size.of(max(a.bit_length(), b.bit_length()) - 64)
+  Steps { p, q, r, s } = try steps_for(try a.shr(shift).to_u64(), try b.shr(shift).to_u64())
+  (c, d) = (distance(a, s, b, q), distance(a, r, b, p))
+  if d.compare(b) < 0 { (c, d) } else { none }
+}
+
+// Some of Euclid's steps, which take (p c + q d, r c + s d) to (c, d).
+data Steps { p: u64, q: u64, r: u64, s: u64 }
+
+// The steps that use up the upper halves of two numbers, or none if there are none. Later ones
+// would depend on the bits that were left off.
+fn steps_for(first: u64, second: u64) -> Steps? {
+  if second < 1 << 32 { return none }
+  var c = first, d = second, p: u64 = 1, q: u64 = 0, r: u64 = 0, s: u64 = 1
+  while d >= 1 << 32 {
+    times = c / d
+    (p, q, r, s) = (p * times + q, p, r * times + s, r)
+    (c, d) = (d, c % d)
+  }
+
+  Steps { p, q, r, s }
+}
+
+// How far a m is from b n.
+fn distance(a: Nat, m: u64, b: Nat, n: u64) -> Nat {
+  a.mul(Nat.from_u64(m)).to_integer().sub(b.mul(Nat.from_u64(n)).to_integer()).magnitude
+}
