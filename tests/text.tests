@@ -127,6 +127,15 @@ test "a refusal quotes the first mistake, even after pieces that overlap" {
   expect refusal("[0, 1]: x; [0, 1]: x;{first};{second}") == "{expected}"
 }
 
+test "a refusal names a character that looks right, or can't be seen" {
+  expect refusal("\u{feff}[0,5]: x")
+    == "\"\u{feff}[0,5]\" isn't a stretch that holds some numbers, such as \"[0, 5)\" (it holds U+FEFF)"
+  expect refusal("[0, 5]: 2\u{a0}x")
+    == "\"2\u{a0}x\" isn't a line such as \"2 x + 1\" (it holds U+00A0)"
+  expect refusal("[0, 5]: −x") == `"−x" isn't a line such as "2 x + 1" (it holds U+2212)`
+  expect refusal("[0, 5]: y") == `"y" isn't a line such as "2 x + 1"`
+}
+
 fn refusal(text: Str) -> Text {
   _ = Piecewise.parse(text) catch problem { return "{problem}" }
   "accepted"
