@@ -136,6 +136,35 @@ test "a refusal names a character that looks right, or can't be seen" {
   expect refusal("[0, 5]: y") == `"y" isn't a line such as "2 x + 1"`
 }
 
+// The character goes anywhere in one of the three parts that can be quoted, and others follow it.
+test "a refusal ends with the first character beyond ASCII that it quotes" (
+  odd: Char,
+  later: Char,
+  at: u8,
+) {
+  if Int(odd) < 128 or later is ':' | ';' or later.is_space() { return }
+  (part, before, after, wanted) = [
+    ("2 x + 1", "", "", `a piece such as "[0, 5): 2 x + 1"`),
+    ("[0, 5]", "", ": é", `a stretch that holds some numbers, such as "[0, 5)"`),
+    ("2 x + 1", "[0, 5]: ", "", `a line such as "2 x + 1"`),
+  ][each(0..3)]
+  cut = at % (part.size + 1)
+  quoted = "{part[..cut]}{odd}{part[cut..]}{later}"
+  (message, some(code)) = refusal("{before}{quoted}{after}; ü").cut_text(" (it holds U+")
+    else panic("no character is named")
+  expect message == "\"{quoted}\" isn't {wanted}"
+  expect code.strip_suffix(")") is some(digits)
+    and digits.parse_digits(16) == u64(Int(odd))
+    and digits == digits.upper_ascii()
+    and digits == digits.trim_start_chars("0").pad_start(4, '0')
+}
+
+test "only what's quoted counts" {
+  expect refusal("[1, 0]: é; ü")
+    == `"[1, 0]" isn't a stretch that holds some numbers, such as "[0, 5)"`
+  expect refusal("[0, 5]: 💶 é") == `"💶 é" isn't a line such as "2 x + 1" (it holds U+1F4B6)`
+}
+
 fn refusal(text: Str) -> Text {
   _ = Piecewise.parse(text) catch problem { return "{problem}" }
   "accepted"
