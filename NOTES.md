@@ -41,6 +41,8 @@ None.
   `[0, 1]: x; (1, 2]: 2 x - 1; (2, 5]: 5 - x` that's `[0, 1]`, though all of `[0, 3)` repeat.
 - Text takes no more spellings. `x/2`, `x * 2`, `1 / 2` and `2 x + -3` are refused, and so is a
   piece with a byte order mark or a no-break space in it.
+- If the text that a refusal quotes holds any character beyond ASCII, the message ends by naming the
+  first one, as in ` (it holds U+FEFF)`, with at least four hex digits, in capitals.
 - An input that fits both of its neighbors' lines, as a corner does, goes to the left piece.
 - An input that fits neither neighbor is a piece by itself, with a flat line.
 - Two pieces that hold the same input are refused even if they agree on its value.

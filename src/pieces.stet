@@ -42,11 +42,23 @@ pub type ParseError = no_colon(Text) | bad_stretch(Text) | bad_line(Text)
 pub ParseError is Shown {
   fn text(self) -> Text {
     match self {
-      :no_colon(text) => "\"{text}\" isn't a piece such as \"[0, 5): 2 x + 1\""
-      :bad_stretch(text) => "\"{text}\" isn't a stretch that holds some numbers, such as \"[0, 5)\""
-      :bad_line(text) => "\"{text}\" isn't a line such as \"2 x + 1\""
+      :no_colon(text) => refusal(text, `a piece such as "[0, 5): 2 x + 1"`)
+      :bad_stretch(text) => refusal(text, `a stretch that holds some numbers, such as "[0, 5)"`)
+      :bad_line(text) => refusal(text, `a line such as "2 x + 1"`)
     }
   }
+}
+
+// A character beyond ASCII may be invisible or look like another, so the first one is named.
+fn refusal(quoted: Str, wanted: Str) -> Text {
+  message = "\"{quoted}\" isn't {wanted}"
+  for char in quoted.chars {
+    if Int(char) > 127 {
+      return "{message} (it holds U+{Int(char).hex(4).upper_ascii()})"
+    }
+  }
+
+  message
 }
 
 // Reads a stretch, a colon and a line.
