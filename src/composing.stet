@@ -79,12 +79,32 @@ fn push_composed(edit out: List<Piece>, outer: [Piece], inner: Piece) {
 // A stretch that holds an inner piece's outputs, and the parts of the outer pieces that are in it.
 // It holds other numbers too only if it's all inside one outer piece, or all in a gap.
 fn landing(outer: [Piece], inner: Piece) -> (Stretch, List<Piece>) {
+  proved require are_in_order(outer)
+  claim are_in_order(result.1)
+  claim every y: Rational {
+    value_in(result.1, y) == if result.0.holds(y) { value_in(outer, y) } else { none }
+  }
+
+  claim every x: Rational {
+    if inner.stretch.holds(x) { result.0.holds(inner.line.value_at(x)) }
+  }
+
+  claim result.1.is_empty()
+    or result.1[0].stretch == result.0
+    or result.0 == inner.stretch.image(inner.line)
+
   if rough_image(inner.stretch, inner.line) is some(around) {
     near = clipped(outer, around)
     if near.is_empty() or near[0].stretch == around { return (around, near) }
   }
 
   outputs = inner.stretch.image(inner.line)
+  prove every x: Rational {
+    if inner.stretch.holds(x) { outputs.holds(inner.line.value_at(x)) }
+  } by {
+    inner.line.flat_value(x)
+  }
+
   (outputs, clipped(outer, outputs))
 }
 

@@ -4,6 +4,7 @@
 must not panic
 
 import big { Nat }
+import ./lowest_terms
 import ./rational { gcd }
 
 // This is Euclid's algorithm, which takes a pass over both numbers for every bit or two. While
@@ -49,6 +50,7 @@ fn shortcut(a: Nat, b: Nat) -> (Nat, Nat)? {
   shift = try Size.of(max(a.bit_length(), b.bit_length()) - 64)
   Steps { p, q, r, s } = try steps_for(try a.shr(shift).to_u64(), try b.shr(shift).to_u64())
   (c, d) = (distance(a, s, b, q), distance(a, r, b, p))
+  proof lowest_terms.keeps_divisor(a.value(), b.value(), c.value(), d.value(), p, q, r, s)
   if d.compare(b) < 0 { (c, d) } else { none }
 }
 
@@ -58,10 +60,17 @@ data Steps { p: u64, q: u64, r: u64, s: u64 }
 // The steps that use up the upper halves of two numbers, or none if there are none. Later ones
 // would depend on the bits that were left off.
 fn steps_for(first: u64, second: u64) -> Steps? {
+  claim if result is some(Steps { p, q, r, s }) { p * s - q * r == 1 or p * s - q * r == -1 }
+
   if second < 1 << 32 { return none }
   var c = first, d = second, p: u64 = 1, q: u64 = 0, r: u64 = 0, s: u64 = 1
   while d >= 1 << 32 {
+    invariant first == p * c + q * d and second == r * c + s * d
+    invariant p * s - q * r == 1 or p * s - q * r == -1
+    decreases d
+
     times = c / d
+    prove first == (p * times + q) * d + p * (c % d) and second == (r * times + s) * d + r * (c % d)
     (p, q, r, s) = (p * times + q, p, r * times + s, r)
     (c, d) = (d, c % d)
   }
@@ -71,5 +80,7 @@ fn steps_for(first: u64, second: u64) -> Steps? {
 
 // How far a m is from b n.
 fn distance(a: Nat, m: u64, b: Nat, n: u64) -> Nat {
+  claim result.value() == max(a.value() * m - b.value() * n, b.value() * n - a.value() * m)
+
   a.mul(Nat.from_u64(m)).to_integer().sub(b.mul(Nat.from_u64(n)).to_integer()).magnitude
 }

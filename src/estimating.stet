@@ -7,8 +7,10 @@ must not panic
 
 import big { Integer }
 import ./fraction { Fraction }
+import ./laws
 import ./line { Line }
-import ./rational { Rational }
+import ./rational { Rational, whole }
+import ./rounding { is_between, is_floor, is_near }
 import ./stretch { Cut, Stretch }
 
 // Each number is rounded down to a multiple of 1 / scale.
@@ -25,16 +27,33 @@ fn is_long(line: Line) -> Bool {
 data RoughLine { slope: Integer, intercept: Integer }
 
 fn rounded(line: Line) -> RoughLine {
+  claim is_floor(line.slope.value(), result.slope.value(), scale)
+  claim is_floor(line.intercept.value(), result.intercept.value(), scale)
+
   RoughLine { slope: line.slope.floor_times(scale), intercept: line.intercept.floor_times(scale) }
 }
 
-// A value lies between low / scale² and high / scale².
+// Two numbers, each times scale².
 data Bounds { low: Integer, high: Integer }
 
+spec fn Bounds.hold(self, y: Rational) -> Bool {
+  is_between(y, @low.value(), @high.value(), scale * scale)
+}
+
+// Bounds on what's given for x by any line that's this near.
 fn RoughLine.at(self, x: Fraction) -> Bounds {
+  claim every slope: Rational {
+    every intercept: Rational {
+      if is_near(slope, @slope.value(), scale) and is_near(intercept, @intercept.value(), scale) {
+        result.hold(slope.times(x.value()).plus(intercept))
+      }
+    }
+  }
+
   input = x.floor_times(scale)
   middle = @slope.mul(input).add(@intercept.mul_int(scale))
   error = @slope.abs().add(input.abs()).add_int(scale + 1)
+  proof rounding.line(x.value(), @slope.value(), input.value(), @intercept.value(), scale)
   Bounds { low: middle.sub(error), high: middle.add(error) }
 }
 
@@ -43,18 +62,28 @@ pub fn meet_at(a: Line, b: Line, x: Fraction) -> Bool {
   claim result == (a.value_at(x.value()) == b.value_at(x.value()))
 
   if a == b { return true }
-  if is_long(a) or is_long(b) {
-    // Subtracting first keeps the bounds narrow, even if both lines are very steep.
-    (first, second) = (rounded(a), rounded(b))
-    gap = RoughLine {
-      slope: first.slope.sub(second.slope),
-      intercept: first.intercept.sub(second.intercept),
-    }.at(x)
+  if (is_long(a) or is_long(b)) and are_clearly_apart(a, b, x) { return false }
+  a.at(x) == b.at(x)
+}
 
-    if gap.low.sign() > 0 or gap.high.sign() < 0 { return false }
+fn are_clearly_apart(a: Line, b: Line, x: Fraction) -> Bool {
+  claim if result { a.value_at(x.value()) != b.value_at(x.value()) }
+
+  // Subtracting first keeps the bounds narrow, even if both lines are very steep.
+  (first, second) = (rounded(a), rounded(b))
+  (slope, intercept) = (first.slope.sub(second.slope), first.intercept.sub(second.intercept))
+  gap = RoughLine { slope, intercept }.at(x)
+  proof if a.value_at(x.value()) == b.value_at(x.value()) {
+    (p, q, r, s) = (a.slope.value(), a.intercept.value(), b.slope.value(), b.intercept.value())
+    rounding.difference(p, r, first.slope.value(), second.slope.value(), scale)
+    rounding.difference(q, s, first.intercept.value(), second.intercept.value(), scale)
+    prove gap.hold(p.minus(r).times(x.value()).plus(q.minus(s)))
+    laws.gap_closes(p, q, r, s, x.value())
+    prove gap.low.value() <= 0 <= gap.high.value()
   }
 
-  a.at(x) == b.at(x)
+  zero = Integer.from_int(0)
+  gap.low.compare(zero) > 0 or gap.high.compare(zero) < 0
 }
 
 // A stretch with short ends that holds all the values that a long line gives on these inputs, and
@@ -74,21 +103,36 @@ pub fn rough_image(inputs: Stretch, line: Line) -> Stretch? {
     (inputs.to, inputs.from)
   }
 
-  from: Cut = if lowest.number() is some(x) {
-    :just_below(unscaled(rough.at(x).low))
-  } else {
-    :minus_infinity
+  var from = Cut.minus_infinity, to = Cut.plus_infinity
+  if lowest.number() is some(x) {
+    bounds = rough.at(x)
+    prove bounds.hold(line.value_at(x.value()))
+    proof rounding.in_order(
+      line.value_at(x.value()),
+      bounds.low.value(),
+      bounds.high.value(),
+      scale * scale,
+    )
+    from = :just_below(unscaled(bounds.low))
   }
 
-  to: Cut = if highest.number() is some(x) {
-    :just_above(unscaled(rough.at(x).high))
-  } else {
-    :plus_infinity
+  if highest.number() is some(x) {
+    bounds = rough.at(x)
+    prove bounds.hold(line.value_at(x.value()))
+    proof rounding.in_order(
+      line.value_at(x.value()),
+      bounds.low.value(),
+      bounds.high.value(),
+      scale * scale,
+    )
+    to = :just_above(unscaled(bounds.high))
   }
 
   Stretch.between(from, to)
 }
 
 fn unscaled(bound: Integer) -> Fraction {
+  claim result.value() == rational.of(bound.value(), scale * scale)
+
   Fraction.of(bound, Integer.from_int(scale).mul_int(scale)) else never
 }

@@ -14,6 +14,7 @@ import ./notation
 import ./printing
 import ./rational { Rational }
 import ./reading_back
+import ./rounding
 
 // A fraction in lowest terms, so `==` compares values. Its arithmetic never rounds or overflows.
 pub type Fraction { top: Integer, bottom: Integer }
@@ -180,6 +181,8 @@ internal fn Fraction.bit_length(self) -> Int {
 
 // This times a whole number, rounded down.
 internal fn Fraction.floor_times(self, factor: Int) -> Integer {
+  claim rounding.is_floor(@value(), result.value(), factor)
+
   (@top.mul_int(factor).div_rem_floor(@bottom) else never).quotient
 }
 

@@ -99,7 +99,7 @@ pub proof fn times_and_order(factor: Rational, a: Rational, b: Rational) {
   )
 }
 
-proof fn of_order(a: Int, b: Int, c: Int, d: Int) {
+pub proof fn of_order(a: Int, b: Int, c: Int, d: Int) {
   require b > 0, d > 0
   claim of(a, b).is_less(of(c, d)) == (a * d < c * b)
 }
@@ -186,6 +186,17 @@ pub proof fn coefficients_match(
   identities(b)
   identities(c)
   identities(x)
+}
+
+// Where two lines meet, the line of their differences gives 0.
+pub proof fn gap_closes(a: Rational, b: Rational, c: Rational, d: Rational, x: Rational) {
+  require a.times(x).plus(b) == c.times(x).plus(d)
+  claim a.minus(c).times(x).plus(b.minus(d)) == whole(0)
+
+  gap_between_lines(a, b, c, d, x)
+  plus_associates(d.minus(b), b, d.negated())
+  subtracting_undoes_adding(d, b)
+  identities(d)
 }
 
 proof fn gap_between_lines(a: Rational, b: Rational, c: Rational, d: Rational, x: Rational) {
