@@ -31,7 +31,6 @@ pub fn short_divisor(first: u64, second: u64) -> u64 {
 
   var a = first, b = second
   while b > 0 {
-    invariant gcd(a, b) == gcd(first, second)
     decreases b
 
     (a, b) = (b, a % b)

@@ -75,6 +75,8 @@ fn are_clearly_apart(a: Line, b: Line, x: Fraction) -> Bool {
   gap = RoughLine { slope, intercept }.at(x)
   proof if a.value_at(x.value()) == b.value_at(x.value()) {
     (p, q, r, s) = (a.slope.value(), a.intercept.value(), b.slope.value(), b.intercept.value())
+
+    // The two differences are near enough, so the bounds hold the true gap, which is 0.
     rounding.difference(p, r, first.slope.value(), second.slope.value(), scale)
     rounding.difference(q, s, first.intercept.value(), second.intercept.value(), scale)
     prove gap.hold(p.minus(r).times(x.value()).plus(q.minus(s)))

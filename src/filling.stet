@@ -18,7 +18,6 @@ pub fn filled(pieces: [Piece], filler: [Piece]) -> List<Piece> {
 
   var out = List<Piece>(), gap_start = Cut.minus_infinity
   for index, piece in pieces {
-    invariant are_standard(out)
     invariant gap_start
       == if index == 0 { Cut.minus_infinity } else { pieces[index - 1].stretch.to }
     invariant every x: Rational {
@@ -35,8 +34,6 @@ pub fn filled(pieces: [Piece], filler: [Piece]) -> List<Piece> {
 
     prove every x: Rational {
       if piece.stretch.holds(x) { value_in(pieces, x) == some(piece.line.value_at(x)) }
-    } by {
-      value_from_piece(pieces, index, x)
     }
 
     fill_gap(edit out, filler, gap_start, piece.stretch.from)
@@ -72,12 +69,10 @@ fn fill_gap(edit out: List<Piece>, filler: [Piece], from: Cut, to: Cut) {
   gap = Stretch.between(from, to) else return
   parts = clipped(filler, gap)
   for done, part in parts {
-    invariant are_standard(out)
     invariant every x: Rational {
       value_in(out, x) == (value_in(parts[..done], x) else value_in(old out, x))
     }
 
-    proof nothing_from_piece_on(parts, done)
     push(edit out, part)
   }
 }

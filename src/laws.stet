@@ -99,7 +99,7 @@ pub proof fn times_and_order(factor: Rational, a: Rational, b: Rational) {
   )
 }
 
-pub proof fn of_order(a: Int, b: Int, c: Int, d: Int) {
+proof fn of_order(a: Int, b: Int, c: Int, d: Int) {
   require b > 0, d > 0
   claim of(a, b).is_less(of(c, d)) == (a * d < c * b)
 }

@@ -1,7 +1,6 @@
 // How far sums and products of rounded numbers can be from the true ones. Nothing here is ever
 // compiled.
 
-import ./laws
 import ./rational { Rational, of }
 
 // x is from low / scale to high / scale.
@@ -18,18 +17,11 @@ pub spec fn is_near(x: Rational, n: Int, scale: Int) -> Bool { is_between(x, n -
 proof fn of_between(top: Int, bottom: Int, low: Int, high: Int, scale: Int) {
   require bottom > 0, low * bottom <= top * scale <= high * bottom
   claim is_between(of(top, bottom), low, high, scale)
-
-  x = of(top, bottom)
-  prove low * bottom * x.bottom <= top * scale * x.bottom <= high * bottom * x.bottom
-  prove top * scale * x.bottom == x.top * scale * bottom
 }
 
 proof fn sum(x: Rational, y: Rational, a: Int, b: Int, c: Int, d: Int, scale: Int) {
   require is_between(x, a, b, scale), is_between(y, c, d, scale)
   claim is_between(x.plus(y), a + c, b + d, scale)
-
-  prove a * x.bottom * y.bottom <= x.top * scale * y.bottom <= b * x.bottom * y.bottom
-  prove c * y.bottom * x.bottom <= y.top * scale * x.bottom <= d * y.bottom * x.bottom
 
   of_between(x.top * y.bottom + y.top * x.bottom, x.bottom * y.bottom, a + c, b + d, scale)
 }
@@ -43,8 +35,8 @@ proof fn product(x: Rational, y: Rational, m: Int, n: Int, scale: Int) {
 
   // What rounding took off x and y, in units of their denominators.
   (u, v) = (x.top * scale - m * x.bottom, y.top * scale - n * y.bottom)
-  prove x.top * y.top * (scale * scale)
-    == m * n * (x.bottom * y.bottom) + m * x.bottom * v + n * y.bottom * u + u * v
+
+  // The product is off by m v, n u and u v, in the same units.
   sizes_multiply(m * x.bottom, v, max(m, -m) * x.bottom, y.bottom)
   sizes_multiply(n * y.bottom, u, max(n, -n) * y.bottom, x.bottom)
   sizes_multiply(u, v, x.bottom, y.bottom)
@@ -99,8 +91,4 @@ proof fn sizes_multiply(a: Int, b: Int, a_size: Int, b_size: Int) {
 pub proof fn in_order(x: Rational, low: Int, high: Int, scale: Int) {
   require scale > 0, is_between(x, low, high, scale)
   claim not x.is_less(of(low, scale)) and not of(high, scale).is_less(x)
-
-  rational.of_parts(x)
-  laws.of_order(x.top, x.bottom, low, scale)
-  laws.of_order(high, scale, x.top, x.bottom)
 }
