@@ -5,7 +5,7 @@ must not panic
 import ./estimating { rough_image }
 import ./line { Line }
 import ./pieces {
-  Piece, are_in_order, are_standard, clipped, nothing_from_piece_on, push, value_in,
+  Piece, are_in_order, are_standard, clipped, first_reaching, push, value_from_piece, value_in,
 }
 import ./rational { Rational }
 import ./stretch { Stretch }
@@ -49,53 +49,10 @@ fn push_composed(edit out: List<Piece>, outer: [Piece], inner: Piece) {
       }
   }
 
-  (outputs, reached) = landing(outer, inner)
-
-  // A piece that lands inside one outer piece keeps its stretch. Working that out again from the
-  // inverse would take the square of the line's digits, at each step of a chain.
-  first = reached.first() else return
-  if first.stretch == outputs {
-    prove every y: Rational {
-      if outputs.holds(y) { value_in(outer, y) == some(first.line.value_at(y)) }
-    }
-
-    push(edit out, Piece { stretch: inner.stretch, line: first.line.compose(inner.line) })
+  // A long line's exact outputs are slow to find, and bounds on them are usually enough.
+  if rough_image(inner.stretch, inner.line) is some(around)
+      and push_uncut(edit out, outer, inner, around) {
     return
-  }
-
-  // A flat piece has one output, so it was either inside an outer piece or in a gap.
-  prove every y: Rational {
-    if first.stretch.holds(y) { outputs.holds(y) }
-  }
-
-  proof if inner.line.is_flat() {
-    prove outputs.holds(first.stretch.member())
-    first.stretch.equals_by_members(outputs)
-  }
-
-  push_crossing(edit out, reached, inner)
-}
-
-// A stretch that holds an inner piece's outputs, and the parts of the outer pieces that are in it.
-// It holds other numbers too only if it's all inside one outer piece, or all in a gap.
-fn landing(outer: [Piece], inner: Piece) -> (Stretch, List<Piece>) {
-  proved require are_in_order(outer)
-  claim are_in_order(result.1)
-  claim every y: Rational {
-    value_in(result.1, y) == if result.0.holds(y) { value_in(outer, y) } else { none }
-  }
-
-  claim every x: Rational {
-    if inner.stretch.holds(x) { result.0.holds(inner.line.value_at(x)) }
-  }
-
-  claim result.1.is_empty()
-    or result.1[0].stretch == result.0
-    or result.0 == inner.stretch.image(inner.line)
-
-  if rough_image(inner.stretch, inner.line) is some(around) {
-    near = clipped(outer, around)
-    if near.is_empty() or near[0].stretch == around { return (around, near) }
   }
 
   outputs = inner.stretch.image(inner.line)
@@ -105,7 +62,61 @@ fn landing(outer: [Piece], inner: Piece) -> (Stretch, List<Piece>) {
     inner.line.flat_value(x)
   }
 
-  (outputs, clipped(outer, outputs))
+  // A flat piece has one output, so it's never cut.
+  if push_uncut(edit out, outer, inner, outputs) { return }
+  push_crossing(edit out, clipped(outer, outputs), inner)
+}
+
+// Deals with an inner piece whose values are among `outputs`, if those are all inside one outer
+// piece or all in a gap. Otherwise it adds nothing, and returns false.
+//
+// The piece keeps its stretch. Working that out again from the inverse would take the square of the
+// line's digits, at each step of a chain.
+fn push_uncut(edit out: List<Piece>, outer: [Piece], inner: Piece, outputs: Stretch) -> Bool {
+  proved require are_standard(out), are_in_order(outer)
+  proved require every x: Rational {
+    if inner.stretch.from.is_left_of(x) { value_in(out, x) is none }
+  }
+
+  proved require every x: Rational {
+    if inner.stretch.holds(x) { outputs.holds(inner.line.value_at(x)) }
+  }
+
+  claim are_standard(out)
+  claim result or any a: Rational {
+    any b: Rational { a != b and outputs.holds(a) and outputs.holds(b) }
+  }
+
+  claim every x: Rational {
+    value_in(out, x)
+      == if result and inner.stretch.holds(x) {
+        value_in(outer, inner.line.value_at(x))
+      } else {
+        value_in(old out, x)
+      }
+  }
+
+  index = first_reaching(outer, outputs.from)
+  piece = outer.get(index) else return true
+  inside = piece.stretch.intersection(outputs) else return true
+  if inside != outputs {
+    proof if every y: Rational {
+      if outputs.holds(y) { y == inside.member() }
+    } {
+      inside.equals_by_members(outputs)
+    }
+
+    return false
+  }
+
+  prove every y: Rational {
+    if outputs.holds(y) { value_in(outer, y) == some(piece.line.value_at(y)) }
+  } by {
+    value_from_piece(outer, index, y)
+  }
+
+  push(edit out, Piece { stretch: inner.stretch, line: piece.line.compose(inner.line) })
+  true
 }
 
 // Adds a piece for each of the parts that a sloping inner piece reaches.

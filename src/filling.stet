@@ -2,10 +2,7 @@
 
 must not panic
 
-import ./pieces {
-  Piece, are_in_order, are_standard, clipped, nothing_from_piece_on, push, value_from_piece,
-  value_in,
-}
+import ./pieces { Piece, are_in_order, are_standard, clipped, push, value_in }
 import ./rational { Rational }
 import ./stretch { Cut, Stretch }
 

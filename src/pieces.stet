@@ -179,6 +179,16 @@ pub fn standardized(pieces: [Piece]) -> List<Piece> {
   out
 }
 
+// The position of the first piece that goes beyond a cut, or the size if none does.
+pub fn first_reaching(pieces: [Piece], cut: Cut) -> Size {
+  proved require are_in_order(pieces)
+  claim result <= pieces.size
+  claim result == 0 or not cut.precedes(pieces[result - 1].stretch.to)
+  claim result == pieces.size or cut.precedes(pieces[result].stretch.to)
+
+  pieces.partition_point(piece => not cut.is_before(piece.stretch.to))
+}
+
 // The parts of the pieces that are inside a stretch. It only visits those, after a binary search.
 pub fn clipped(pieces: [Piece], stretch: Stretch) -> List<Piece> {
   proved require are_in_order(pieces)
@@ -188,9 +198,7 @@ pub fn clipped(pieces: [Piece], stretch: Stretch) -> List<Piece> {
     value_in(result, x) == if stretch.holds(x) { value_in(pieces, x) } else { none }
   }
 
-  first = pieces.partition_point(piece => not stretch.from.is_before(piece.stretch.to))
-  prove first == 0 or not stretch.from.precedes(pieces[first - 1].stretch.to)
-  prove first == pieces.size or stretch.from.precedes(pieces[first].stretch.to)
+  first = first_reaching(pieces, stretch.from)
   var parts = List<Piece>(), index = first
   while pieces.get(index) is some(piece) and piece.stretch.intersection(stretch) is some(inside) {
     invariant first <= index <= pieces.size and are_in_order(parts)

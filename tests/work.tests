@@ -145,3 +145,20 @@ test "putting two long numbers in lowest terms takes far fewer passes than they 
   passes = sim.bytes_allocated(() => { _ = Fraction.of(top, bottom) }) / bytes
   expect passes <= 8 * bytes / 4
 }
+
+// Bounds on a line this steep take in every step, though each inner piece only reaches two.
+test "composing takes work in proportion to the pieces, however wide the bounds are" {
+  slope = Fraction.of(Integer.from_int(2).pow(300), Integer.from_int(3)) else never
+  steep = Piecewise.straight(Line.proportional(slope))
+  [few, many] = [30, 300].map(size => {
+    stairs = Piecewise.of_tiers(List.filled_by(size, i => Tier {
+      from: :just_below(Fraction(i)),
+      line: Line { slope: Fraction(1), intercept: Fraction(2 * i + 1, 2) },
+    }))
+
+    inner = stairs.compose(steep)
+    sim.bytes_allocated(() => { _ = stairs.compose(inner) })
+  }) else never
+
+  expect many <= 15 * few
+}
