@@ -93,13 +93,39 @@ typed or worked out. Every place is printed, even if there are thousands. If its
 end, it prints as a fraction, such as `20/3`, so that it still reads back exactly. Text and JSON
 that hold fractions such as `5/2` load as they always did.
 
-`at` is a binary search. The other calls take about n log n steps for n pieces in and out. For two
-functions of 100,000 pieces that's up to about a second if their numbers have a few decimal places,
-and two to four if they have 17. A piece with short numbers takes about 500 bytes.
+`at` is a binary search. The other calls take about n log n steps for n pieces in and out. A piece
+with short numbers takes about 500 bytes. These times, in seconds, are for functions of 100,000
+random pieces that cross often. On a busy machine they can be half as much again.
+
+| Decimal places | 2 | 4 | 17 |
+|-|-|-|-|
+| `add` | 0.2 | 0.3 | 0.9 |
+| `min`, `max` or `compare` | 0.7 | 1.1 | 3.3 |
+| `compose` with a function that rises | 0.2 | 0.3 | 1.2 |
+| `inverse` | 0.2 | 0.2 | 0.4 |
+| The slowest of the four questions | 0.6 | 0.9 | 2.0 |
+| `parse` | 0.2 | 0.3 | 0.6 |
+| Printing | 0.1 | 0.1 | 0.3 |
+
+Filling gaps takes about as long as a sum.
+
+Totals and compounded balances grow long numbers. Combining one of those with a function whose
+numbers are short takes a few passes over the digits for each piece. But each new number that's worked
+out from two long ones takes the square of their digits. That's so for a value from `at`, a place
+where two functions cross, and a breakpoint that's fed back through a long line.
+
+| Job | Digits | Seconds |
+|-|-|-|
+| Adding up 1,500 supply curves of two pieces each, in turn | 2,300 | 1.2 |
+| 730 days of a rate with two tiers, day by day | 2,900 | 2.2 |
+| The same, [by doubling](#compounding-over-many-days) | 2,900 | 0.4 |
+| `add`, `min`, `max` or `compare` of a ten-year balance and 1,000 tiers that it doesn't cross | 14,600 | 0.1 |
+| `min` or `max`, if it crosses every tier | 14,600 | 19 |
+| `compare`, if it crosses every tier | 14,600 | 37 |
+| Feeding that balance into the 1,000 tiers | 14,600 | 6 |
 
 There are no limits, so bound the size of text from outside. Reading it can take the square of its
-length. Arithmetic on two long numbers takes the square of their digits, for each piece that needs
-it. And composing functions that go up and down can multiply their numbers of pieces.
+length. And composing functions that go up and down can multiply their numbers of pieces.
 
 ## Filling gaps
 
@@ -265,11 +291,10 @@ The proofs stop here:
 - That a stretch or a whole function spells its numbers as they're spelled by themselves is only
   tested, though their values are proved.
 - The wording of refusals is only tested, and so is which part of the text a `ParseError` quotes.
-- Speed is only tested. A script times functions of 100,000 pieces, a long formula and a long chain
-  of compositions, loosely. Tests check that a long number combines with a short one in linear work.
-  Nothing times `min`, `max` or `compare` on numbers of thousands of digits, where they can take
-  minutes even if the other function's numbers are short. Nothing checks how much memory a call
-  holds at once.
+- Speed is only tested. A script times functions of 100,000 pieces, a long formula, and the jobs with
+  long numbers above, loosely. Tests check that a long function combines with a short one in linear
+  work, away from crossings and lone inputs. Nothing times a long function that crosses every tier,
+  or checks how much memory a call holds at once.
 
 The tests also compare the operations with plain models, on generated functions. Some of those are
 small, and some have dozens of pieces and numbers beyond 64 bits.

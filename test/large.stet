@@ -7,7 +7,7 @@ import piecewise { Fraction, Line, NotInvertible, Piece, Piecewise, Stretch, Tie
 
 const size = 100_000
 
-// Each takes under a second on a desktop, and would take minutes if it visited every pair of
+// Each takes a few seconds at most on a desktop, and would take minutes if it visited every pair of
 // pieces, or reduced a long fraction from scratch at every step.
 const time_limit = 30s
 
