@@ -89,6 +89,7 @@ test "adding a short function to a long one takes linear work, at corners and at
     number => long_tiered(b, number),
     long => {
       _ = (long.add(short), short.add(long), long.within(Stretch.at_most(Fraction(4))))
+      _ = (long.filled_from(short), short.filled_from(long))
     },
   )
 }
