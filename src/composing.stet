@@ -4,9 +4,7 @@ must not panic
 
 import ./estimating { rough_image }
 import ./line { Line }
-import ./pieces {
-  Piece, are_in_order, are_standard, clipped, first_reaching, push, value_from_piece, value_in,
-}
+import ./pieces { Piece, are_in_order, are_standard, clipped, first_reaching, push, value_in }
 import ./rational { Rational }
 import ./stretch { Stretch }
 
@@ -111,8 +109,6 @@ fn push_uncut(edit out: List<Piece>, outer: [Piece], inner: Piece, outputs: Stre
 
   prove every y: Rational {
     if outputs.holds(y) { value_in(outer, y) == some(piece.line.value_at(y)) }
-  } by {
-    value_from_piece(outer, index, y)
   }
 
   push(edit out, Piece { stretch: inner.stretch, line: piece.line.compose(inner.line) })
