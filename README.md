@@ -291,10 +291,10 @@ The proofs stop here:
 - That a stretch or a whole function spells its numbers as they're spelled by themselves is only
   tested, though their values are proved.
 - The wording of refusals is only tested, and so is which part of the text a `ParseError` quotes.
-- Speed is only tested. A script times functions of 100,000 pieces, a long formula, and the jobs with
-  long numbers above, loosely. Tests check that a long function combines with a short one in linear
-  work, away from crossings and lone inputs. Nothing times a long function that crosses every tier,
-  or checks how much memory a call holds at once.
+- Speed is only tested. A script times functions of 100,000 pieces, a long formula, and most of the
+  jobs with long numbers above, loosely. Tests check that a long function combines with a short one
+  in linear work, away from crossings and lone inputs. Nothing times a long function that crosses
+  every tier, or checks how much memory a call holds at once.
 
 The tests also compare the operations with plain models, on generated functions. Some of those are
 small, and some have dozens of pieces and numbers beyond 64 bits.

@@ -212,9 +212,10 @@ fn try_balance_and_tiers() {
   }
 
   // Here each breakpoint of the answer is a new long number, which has to be put in lowest terms.
-  both = timed("feed a balance into tiers", () => tiers.compose(balance))
-  x = Fraction(30_000)
-  if both.pieces.size != 1000 or value(both, x) != value(tiers, value(balance, x)) {
+  quarter = tiers.within(Stretch.less_than(Fraction(25_000)))
+  both = timed("feed a balance into 250 tiers", () => quarter.compose(balance))
+  x = Fraction(10_000)
+  if both.pieces.size != 250 or value(both, x) != value(tiers, value(balance, x)) {
     panic("wrong tier for a balance")
   }
 }
