@@ -5,6 +5,7 @@ import ./sketches { Sketch }
 // A commission with a quota, a bonus and a cap.
 const commission = "[0, 100): 0; [100, 500]: 0.1 x + 15; (500, inf): 65"
 const discount = "[0, 10): 12 x; [10, inf): 8 x"
+const two_discounts = "[0, 5): 12 x; [5, 10): 10 x; [10, inf): 8 x"
 const postage = "(0, 1]: 5; (1, 2): 8; [2, 30]: 4 x + 2"
 
 // Arrival time by departure time, where a fast train overtakes a slow one.
@@ -36,6 +37,7 @@ fn most_within(text: Str) -> Text { shown(Piecewise.parse(text).most_within()) }
 test most_within {
   commission        => "[25, 65): 10 x - 150 | [0, 25): 100 | [65, inf)"
   discount          => "[0, 80): 1/12 x; [80, inf): 0.125 x |  | "
+  two_discounts     => "[0, 50): 1/12 x; [50, 80): 0.1 x; [80, inf): 0.125 x |  | "
   postage           => "[5, 8): 1; [10, 122]: 0.25 x - 0.5; (122, inf): 30 | [8, 10): 2 | "
   trains            => "[40, 55): 10; [55, inf): 30 |  | "
   scattered         => "[0, 1): x; [1, inf): 4 |  | "
@@ -47,6 +49,7 @@ fn lowest_from_here_on(text: Str) -> Text { shown(Piecewise.parse(text).lowest_f
 
 test lowest_from_here_on {
   discount                        => "(-inf, 0]: 0; (0, 20/3]: 12 x; (20/3, 10]: 80; (10, inf): 8 x |  | "
+  two_discounts                   => "(-inf, 0]: 0; (0, 25/6]: 12 x; (25/6, 5]: 50; (5, 8]: 10 x; (8, 10]: 80; (10, inf): 8 x |  | "
   // No order is the cheapest if the discount starts above 10.
   "[0, 10]: 12 x; (10, inf): 8 x" => "(-inf, 0]: 0; (0, 20/3]: 12 x; (10, inf): 8 x | (20/3, 10]: 80 | "
   trains                          => "(-inf, 10]: 40; (10, 30]: 55 |  | "

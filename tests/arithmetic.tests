@@ -67,3 +67,20 @@ test "different routes to one function give identical pieces" (a: Sketch, b: Ske
 
 expect "{Piecewise.parse("[0, 1): x; [1, 2]: 5; (3, 4): 1").scale(Fraction(0))}"
   == "[0, 2]: 0; (3, 4): 0"
+
+const discount = "[0, 10): 12 x; [10, inf): 8 x"
+
+test "a difference keeps a jump, and ends where either function does" {
+  expect "{Piecewise.parse(discount).sub(Piecewise.parse("[0, 40]: 7 x + 30"))}"
+    == "[0, 10): 5 x - 30; [10, 40]: x - 30"
+}
+
+test "scaling by a negative number leaves each jump with its owner" {
+  expect "{Piecewise.parse(discount).scale(Fraction(-1, 2))}" == "[0, 10): -6 x; [10, inf): -4 x"
+}
+
+test "a stretch can cut a function down to a lone input of a piece, or to nothing" {
+  price = Piecewise.parse(discount)
+  expect "{price.within(Stretch.at_most(Fraction(10)))}" == "[0, 10): 12 x; [10, 10]: 80"
+  expect price.within(Stretch.less_than(Fraction(0))).pieces.is_empty()
+}

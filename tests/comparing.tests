@@ -39,3 +39,16 @@ test "a bulk discount can bring a price back within a budget" {
   expect "{price.inputs_giving(Stretch.at_most(Fraction(25)))}" == "[[0, 25/3], [10, 12.5]]"
   expect "{price.inputs_giving(Stretch.at_least(Fraction(20)))}" == "[[20/3, inf)]"
 }
+
+// The inputs for which a commission with a quota, a bonus and a cap pays one of these amounts.
+fn inputs_paying(amounts: Str) -> Text {
+  commission = Piecewise.parse("[0, 100): 0; [100, 500]: 0.1 x + 15; (500, inf): 65")
+  "{commission.inputs_giving(Stretch.parse(amounts) else panic("bad stretch"))}"
+}
+
+test inputs_paying {
+  "[65, 65]" => "[[500, inf)]"
+  "[0, 25]"  => "[[0, 100]]"
+  // The jump at 100 skips these.
+  "(0, 25)"  => "[]"
+}

@@ -7,6 +7,21 @@ test "a best price that's filled from both offers covers small orders" {
   expect "{shop.min(bulk).filled_from(shop).filled_from(bulk)}" == "[0, 10): 12 x; [10, inf): 8 x"
 }
 
+const three_offers: List<Text> = ["[0, inf): 12 x", "[5, inf): 10 x", "[10, inf): 8 x"]
+
+test "the best of three offers is found by filling after each minimum" {
+  [a, b, c] = three_offers.map(text => Piecewise.parse(text)) else never
+  best_of_two = a.min(b).filled_from(a).filled_from(b)
+  expect "{best_of_two.min(c).filled_from(best_of_two).filled_from(c)}"
+    == "[0, 5): 12 x; [5, 10): 10 x; [10, inf): 8 x"
+}
+
+test "filling the minimum of three offers only at the end misses the second" {
+  [a, b, c] = three_offers.map(text => Piecewise.parse(text)) else never
+  expect "{a.min(b).min(c).filled_from(a).filled_from(b).filled_from(c)}"
+    == "[0, 10): 12 x; [10, inf): 8 x"
+}
+
 test "a bonus that's filled with 0 leaves the pay below it" {
   bonus = Piecewise.parse("[100, inf): 25").filled_from(Piecewise.parse("[0, inf): 0"))
   expect "{bonus}" == "[0, 100): 0; [100, inf): 25"

@@ -95,6 +95,11 @@ test "pieces are separated by semicolons or line breaks" {
   expect "{function}" == "[0, 100]: 0.5 x + 4; (100, inf): 0.3 x"
 }
 
+test "a CR by itself is a space, and doesn't separate pieces" {
+  expect "{Piecewise.parse("[0,\r1]:\r2\rx")}" == "[0, 1]: 2 x"
+  expect Piecewise.parse("[0, 1]: x\r[2, 3]: x") fails ParseError.bad_line("x\r[2, 3]: x")
+}
+
 test "blank text is the function that has no values" {
   expect Piecewise.parse(each("", " ", ";", "\r\n ;\t;\n")) == Piecewise([])
 }
@@ -114,6 +119,11 @@ test "a refusal names what couldn't be read" {
     == `"[1, 0]" isn't a stretch that holds some numbers, such as "[0, 5)"`
   expect refusal("[0, 1]: x^2") == `"x^2" isn't a line such as "2 x + 1"`
   expect refusal("[0, 1]: x; [1, 2]: 5") == "pieces 0 and 1, counting from 0, both hold [1, 1]"
+}
+
+test "a line with x before its number, a spaced fraction or two signs in a row is refused" {
+  line = each("x/2", "x * 2", "1 / 2", "2 x + -3")
+  expect refusal("[0, 1]: {line}") == "\"{line}\" isn't a line such as \"2 x + 1\""
 }
 
 test "a refusal quotes the first mistake, even after pieces that overlap" {
