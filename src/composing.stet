@@ -47,10 +47,43 @@ fn push_composed(edit out: List<Piece>, outer: [Piece], inner: Piece) {
       }
   }
 
+  match landing_of(inner, outer) {
+    :in_gap => {}
+    // The piece keeps its stretch. Working that out again from the inverse would take the square of
+    // the line's digits, at each step of a chain.
+    :in_piece(index) =>
+      push(edit out, Piece { stretch: inner.stretch, line: outer[index].line.compose(inner.line) })
+    :across(outputs) => push_crossing(edit out, clipped(outer, outputs), inner)
+  }
+}
+
+// Where some outputs land among the outer pieces: all in a gap, all inside the piece at this
+// position, or across the end of a piece.
+type Landing = in_gap | in_piece(Size) | across(Stretch)
+
+// Finds where an inner piece's values land.
+fn landing_of(inner: Piece, outer: [Piece]) -> Landing {
+  proved require are_in_order(outer)
+  claim match result {
+    :in_gap => every x: Rational {
+      if inner.stretch.holds(x) { value_in(outer, inner.line.value_at(x)) is none }
+    }
+    :in_piece(index) => index < outer.size and every x: Rational {
+      if inner.stretch.holds(x) {
+        value_in(outer, inner.line.value_at(x))
+          == some(outer[index].line.value_at(inner.line.value_at(x)))
+      }
+    }
+    // A flat piece has one output, so it can't land across anything.
+    :across(outputs) => not inner.line.is_flat() and every x: Rational {
+      outputs.holds(inner.line.value_at(x)) == inner.stretch.holds(x)
+    }
+  }
+
   // A long line's exact outputs are slow to find, and bounds on them are usually enough.
-  if rough_image(inner.stretch, inner.line) is some(around)
-      and push_uncut(edit out, outer, inner, around) {
-    return
+  if rough_image(inner.stretch, inner.line) is some(around) {
+    rough = locate(around, outer)
+    if rough is not :across(_) { return rough }
   }
 
   outputs = inner.stretch.image(inner.line)
@@ -60,59 +93,36 @@ fn push_composed(edit out: List<Piece>, outer: [Piece], inner: Piece) {
     inner.line.flat_value(x)
   }
 
-  // A flat piece has one output, so it's never cut.
-  if push_uncut(edit out, outer, inner, outputs) { return }
-  push_crossing(edit out, clipped(outer, outputs), inner)
+  locate(outputs, outer)
 }
 
-// Deals with an inner piece whose values are among `outputs`, if those are all inside one outer
-// piece or all in a gap. Otherwise it adds nothing, and returns false.
-//
-// The piece keeps its stretch. Working that out again from the inverse would take the square of the
-// line's digits, at each step of a chain.
-fn push_uncut(edit out: List<Piece>, outer: [Piece], inner: Piece, outputs: Stretch) -> Bool {
-  proved require are_standard(out), are_in_order(outer)
-  proved require every x: Rational {
-    if inner.stretch.from.is_left_of(x) { value_in(out, x) is none }
-  }
-
-  proved require every x: Rational {
-    if inner.stretch.holds(x) { outputs.holds(inner.line.value_at(x)) }
-  }
-
-  claim are_standard(out)
-  claim result or any a: Rational {
-    any b: Rational { a != b and outputs.holds(a) and outputs.holds(b) }
-  }
-
-  claim every x: Rational {
-    value_in(out, x)
-      == if result and inner.stretch.holds(x) {
-        value_in(outer, inner.line.value_at(x))
-      } else {
-        value_in(old out, x)
-      }
+// It looks at just one piece, after a binary search, however many the outputs take in.
+fn locate(take outputs: Stretch, outer: [Piece]) -> Landing {
+  proved require are_in_order(outer)
+  claim match result {
+    :in_gap => every y: Rational {
+      if outputs.holds(y) { value_in(outer, y) is none }
+    }
+    :in_piece(index) => index < outer.size and every y: Rational {
+      if outputs.holds(y) { value_in(outer, y) == some(outer[index].line.value_at(y)) }
+    }
+    :across(same) => same == outputs and any a: Rational {
+      any b: Rational { a != b and outputs.holds(a) and outputs.holds(b) }
+    }
   }
 
   index = first_reaching(outer, outputs.from)
-  piece = outer.get(index) else return true
-  inside = piece.stretch.intersection(outputs) else return true
-  if inside != outputs {
-    proof if every y: Rational {
-      if outputs.holds(y) { y == inside.member() }
-    } {
-      inside.equals_by_members(outputs)
-    }
+  piece = outer.get(index) else return :in_gap
+  inside = piece.stretch.intersection(outputs) else return :in_gap
+  if inside == outputs { return :in_piece(index) }
 
-    return false
+  proof if every y: Rational {
+    if outputs.holds(y) { y == inside.member() }
+  } {
+    inside.equals_by_members(outputs)
   }
 
-  prove every y: Rational {
-    if outputs.holds(y) { value_in(outer, y) == some(piece.line.value_at(y)) }
-  }
-
-  push(edit out, Piece { stretch: inner.stretch, line: piece.line.compose(inner.line) })
-  true
+  :across(outputs)
 }
 
 // Adds a piece for each of the parts that a sloping inner piece reaches.
