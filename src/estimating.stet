@@ -105,32 +105,39 @@ pub fn rough_image(inputs: Stretch, line: Line) -> Stretch? {
     (inputs.to, inputs.from)
   }
 
-  var from = Cut.minus_infinity, to = Cut.plus_infinity
-  if lowest.number() is some(x) {
-    bounds = rough.at(x)
-    prove bounds.hold(line.value_at(x.value()))
-    proof rounding.in_order(
-      line.value_at(x.value()),
-      bounds.low.value(),
-      bounds.high.value(),
-      scale * scale,
-    )
-    from = :just_below(unscaled(bounds.low))
-  }
+  from = cut_beyond(line, rough, lowest, is_above: false)
+  to = cut_beyond(line, rough, highest, is_above: true)
 
-  if highest.number() is some(x) {
-    bounds = rough.at(x)
-    prove bounds.hold(line.value_at(x.value()))
-    proof rounding.in_order(
-      line.value_at(x.value()),
-      bounds.low.value(),
-      bounds.high.value(),
-      scale * scale,
-    )
-    to = :just_above(unscaled(bounds.high))
+  // The line's values at the two ends are on either side of all the others.
+  prove every x: Rational {
+    if inputs.holds(x) {
+      from.is_left_of(line.value_at(x)) and not to.is_left_of(line.value_at(x))
+    }
+  } by {
+    if lowest is :just_below(end) | :just_above(end) { line.order(x, end.value()) }
+    if highest is :just_below(end) | :just_above(end) { line.order(end.value(), x) }
   }
 
   Stretch.between(from, to)
+}
+
+// A cut with a short number, a little above or below the line's value at one end of a stretch. An
+// infinite end has no such bound, so it gives an infinite cut.
+fn cut_beyond(line: Line, rough: RoughLine, end: Cut, is_above: Bool) -> Cut {
+  proved require is_near(line.slope.value(), rough.slope.value(), scale)
+  proved require is_near(line.intercept.value(), rough.intercept.value(), scale)
+  claim if end is :just_below(x) | :just_above(x) {
+    result.is_left_of(line.value_at(x.value())) != is_above
+  } else {
+    result == if is_above { Cut.plus_infinity } else { Cut.minus_infinity }
+  }
+
+  x = end.number() else return if is_above { :plus_infinity } else { :minus_infinity }
+  bounds = rough.at(x)
+  spec y = line.value_at(x.value())
+  prove bounds.hold(y)
+  proof rounding.in_order(y, bounds.low.value(), bounds.high.value(), scale * scale)
+  if is_above { :just_above(unscaled(bounds.high)) } else { :just_below(unscaled(bounds.low)) }
 }
 
 fn unscaled(bound: Integer) -> Fraction {
