@@ -133,31 +133,59 @@ pub fn push(edit pieces: List<Piece>, take piece: Piece) {
 
   proof ends_before(pieces, piece.stretch.from)
 
-  if edit pieces.last() is some(last)
-      and last.stretch.to == piece.stretch.from
-      and piece.stretch.from.number() is some(x)
-      and not last.keeps_end_from(piece.line)
-      and meet_at(last.line, piece.line, x) {
-    if last.stretch.only_number() is not none or last.line == piece.line {
-      last = Piece { stretch: spanning(last.stretch.from, piece.stretch.to), line: piece.line }
-      return
+  if edit pieces.last() is some(last) {
+    match joint_between(last, piece) {
+      :kept_apart => {}
+      :one_line => {
+        last = Piece { stretch: spanning(last.stretch.from, piece.stretch.to), line: piece.line }
+        return
+      }
+      :corner => {
+        // The input at the corner goes to the left piece, and may be all that the new one had.
+        end = Cut.just_above(piece.stretch.from.number() else never)
+        last.stretch = spanning(last.stretch.from, end)
+        rest = Stretch.between(end, piece.stretch.to) else return
+        pieces.push(Piece { stretch: rest, line: piece.line })
+        return
+      }
     }
+  }
 
-    // The lines meet at a corner, which goes to the left one.
-    last.stretch = spanning(last.stretch.from, :just_above(x))
-    rest = Stretch.between(:just_above(x), piece.stretch.to) else return
-    pieces.push(Piece { stretch: rest, line: piece.line })
-  } else if piece.stretch.only_number() is some(x) {
+  // A piece of one input is written with a flat line.
+  if piece.stretch.only_number() is some(x) {
     pieces.push(Piece { stretch: piece.stretch, line: Line.flat(piece.line.at(x)) })
   } else {
     pieces.push(piece)
   }
 }
 
-// A piece of many inputs that owns its end keeps it from any other line, whether or not they meet
-// there. Standard form writes every corner this way, so most corners need no arithmetic.
-fn Piece.keeps_end_from(self, next: Line) -> Bool {
-  @stretch.to is :just_above(_) and @stretch.only_number() is none and @line != next
+// How a new piece joins the last one.
+type Joint =
+  // The break between them stays where it is.
+  | kept_apart
+  // The new piece's line gives the last one's values too, so they become one piece.
+  | one_line
+  // Their lines meet at the new piece's first input, which belongs with the last one.
+  | corner
+
+fn joint_between(last: Piece, next: Piece) -> Joint {
+  claim (result is :kept_apart) == is_needed_break(last, next)
+  claim if result is :one_line { last.line == next.line or last.stretch.is_point() }
+  claim if result is :corner { last.stretch.to is :just_below(_) and last.line != next.line }
+
+  // There's a gap.
+  if last.stretch.to != next.stretch.from { return :kept_apart }
+  if last.line == next.line { return :one_line }
+
+  // A piece of many inputs that owns its end keeps it from any other line, whether or not they meet
+  // there. Standard form writes every corner this way, so most corners need no arithmetic.
+  is_lone_input = last.stretch.only_number() is not none
+  if last.stretch.to is :just_above(_) and not is_lone_input { return :kept_apart }
+
+  // There's a jump.
+  x = next.stretch.from.number() else never
+  if not meet_at(last.line, next.line, x) { return :kept_apart }
+  if is_lone_input { :one_line } else { :corner }
 }
 
 fn spanning(take from: Cut, take to: Cut) -> Stretch {
