@@ -14,7 +14,8 @@ import ./src/inverting { is_first_repeat, is_repeated }
 import ./src/laws
 import ./src/line
 import ./src/notation
-import ./src/pieces as piece_lists {
+import ./src/piece
+import ./src/pieces {
   are_standard, clipped, nothing_from_piece_on, push, standardized, value_from_piece, value_in,
 }
 import ./src/questions { drops_from, outcome_of, reaches_by }
@@ -27,9 +28,9 @@ pub type Fraction = fraction.Fraction
 pub type Line = line.Line
 pub type Cut = stretch.Cut
 pub type Stretch = stretch.Stretch
-pub type Piece = piece_lists.Piece
+pub type Piece = piece.Piece
 pub type Overlap = arranging.Overlap
-pub type ParseError = piece_lists.ParseError
+pub type ParseError = piece.ParseError
 
 // The numbers that claims are written in. Code can't make one.
 pub type Rational = rational.Rational

@@ -11,7 +11,8 @@ import ./climbing {
 import ./fraction { Fraction }
 import ./laws
 import ./line { Line }
-import ./pieces { Piece, are_in_order, are_standard, push, value_in }
+import ./piece { Piece }
+import ./pieces { are_in_order, are_standard, push, value_in }
 import ./questions { Outcome, drops_from, outcome_of, reaches_by }
 import ./rational { Rational }
 import ./stretch { Cut, Stretch }

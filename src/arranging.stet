@@ -2,7 +2,8 @@
 
 must not panic
 
-import ./pieces { Piece, are_in_order }
+import ./piece { Piece }
+import ./pieces { are_in_order }
 import ./rational { Rational }
 import ./stretch { Cut, Stretch }
 

@@ -1,6 +1,7 @@
 // How each piece adds to what a function reaches. Nothing here is ever compiled.
 
-import ./pieces { Piece, are_in_order, value_in }
+import ./piece { Piece }
+import ./pieces { are_in_order, value_in }
 import ./questions { reaches_by }
 import ./rational { Rational }
 import ./stretch { Cut, Stretch }

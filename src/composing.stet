@@ -4,7 +4,8 @@ must not panic
 
 import ./estimating { rough_image }
 import ./line { Line }
-import ./pieces { Piece, are_in_order, are_standard, clipped, first_reaching, push, value_in }
+import ./piece { Piece }
+import ./pieces { are_in_order, are_standard, clipped, first_reaching, push, value_in }
 import ./rational { Rational }
 import ./stretch { Stretch }
 

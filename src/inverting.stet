@@ -4,7 +4,8 @@ must not panic
 
 import ./arranging
 import ./line { Line }
-import ./pieces { Piece, are_in_order, value_from_piece, value_in }
+import ./piece { Piece }
+import ./pieces { are_in_order, value_from_piece, value_in }
 import ./rational { Rational }
 import ./stretch { Cut, Stretch, another_number_between }
 

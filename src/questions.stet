@@ -1,6 +1,7 @@
 // What the four questions mean, and what their answers say. Nothing here is ever compiled.
 
-import ./pieces { Piece, value_in }
+import ./piece { Piece }
+import ./pieces { value_in }
 import ./rational { Rational }
 
 // Some input that's x or less has a value that's y or more.

@@ -6,7 +6,8 @@ import ./composing { composed }
 import ./fraction { Fraction }
 import ./laws
 import ./line { Line }
-import ./pieces { Piece, are_in_order, are_standard, value_in }
+import ./piece { Piece }
+import ./pieces { are_in_order, are_standard, value_in }
 import ./questions { drops_from, reaches_by }
 import ./rational { Rational }
 import ./stretch { Stretch }

@@ -1,7 +1,8 @@
 // The proof that a function has only one standard form. Nothing here is ever compiled.
 
 import ./line { Line }
-import ./pieces { Piece, are_standard, is_needed_break, value_from_piece, value_in }
+import ./piece { Piece }
+import ./pieces { are_standard, is_needed_break, value_from_piece, value_in }
 import ./rational { Rational, whole }
 import ./stretch { Cut, another_number_between, number_between }
 
