@@ -5,8 +5,10 @@ pub module
 must not panic
 must terminate
 
+import ./src/adding
 import ./src/answering
 import ./src/arranging { are_apart }
+import ./src/choosing
 import ./src/composing
 import ./src/filling
 import ./src/fraction
@@ -15,11 +17,9 @@ import ./src/laws
 import ./src/line
 import ./src/notation
 import ./src/piece
-import ./src/pieces {
-  are_standard, clipped, nothing_from_piece_on, push, standardized, value_from_piece, value_in,
-}
+import ./src/pieces { are_standard, clipped, push, standardized, value_from_piece, value_in }
 import ./src/questions { drops_from, outcome_of, reaches_by }
-import ./src/rational { whole }
+import ./src/rational
 import ./src/reading_back
 import ./src/stretch { are_separate, covers }
 import ./src/uniqueness
@@ -193,31 +193,7 @@ pub fn Piecewise.add(self, other: Piecewise) -> Piecewise {
     result.value_at(x) == sum_of(@value_at(x), other.value_at(x))
   }
 
-  var out = List<Piece>()
-  for index, piece in @pieces {
-    invariant are_standard(out)
-    invariant every x: Rational {
-      value_in(out, x) == sum_of(value_in(@pieces[..index], x), other.value_at(x))
-    }
-
-    parts = clipped(other.pieces, piece.stretch)
-    spec earlier = out
-    proof nothing_from_piece_on(@pieces, index)
-    for done, part in parts {
-      invariant every x: Rational {
-        value_in(out, x)
-          == if value_in(parts[..done], x) is some(y) {
-            some(piece.line.value_at(x).plus(y))
-          } else {
-            value_in(earlier, x)
-          }
-      }
-
-      push(edit out, Piece { stretch: part.stretch, line: piece.line.add(part.line) })
-    }
-  }
-
-  Piecewise { pieces: out }
+  Piecewise { pieces: adding.sum(@pieces, other.pieces) }
 }
 
 // The function that applies `inner`, and then this one. It has a value wherever both steps do.
@@ -244,8 +220,7 @@ pub fn Piecewise.sub(self, other: Piecewise) -> Piecewise {
     result.value_at(x) == difference_of(@value_at(x), other.value_at(x))
   }
 
-  prove every y: Rational { whole(-1).times(y) == y.negated() } by { laws.identities(y) }
-  @add(other.scale(Fraction(-1)))
+  Piecewise { pieces: adding.difference(@pieces, other.pieces) }
 }
 
 // The lower of the two values, wherever both functions have one.
@@ -254,7 +229,7 @@ pub fn Piecewise.min(self, other: Piecewise) -> Piecewise {
     result.value_at(x) == lower_of(@value_at(x), other.value_at(x))
   }
 
-  @extreme(other, is_max: false)
+  Piecewise { pieces: choosing.extreme(@pieces, other.pieces, is_max: false) }
 }
 
 // The higher of the two values, wherever both functions have one.
@@ -263,46 +238,7 @@ pub fn Piecewise.max(self, other: Piecewise) -> Piecewise {
     result.value_at(x) == higher_of(@value_at(x), other.value_at(x))
   }
 
-  @extreme(other, is_max: true)
-}
-
-// max(a, b) is b + max(a - b, 0), and likewise for min. Composing finds where a - b crosses 0.
-fn Piecewise.extreme(self, other: Piecewise, is_max: Bool) -> Piecewise {
-  claim every x: Rational {
-    result.value_at(x) == extreme_of(@value_at(x), other.value_at(x), is_max)
-  }
-
-  (zero, identity) = (Line.flat(Fraction(0)), Line.proportional(Fraction(1)))
-  clamp = if is_max { split_at_zero(zero, identity) } else { split_at_zero(identity, zero) }
-  difference = @sub(other)
-  clamped = clamp.compose(difference)
-  chosen = other.add(clamped)
-  prove every x: Rational {
-    chosen.value_at(x) == extreme_of(@value_at(x), other.value_at(x), is_max)
-  } by {
-    if @value_at(x) is some(a) and other.value_at(x) is some(b) {
-      laws.difference(a, b)
-      laws.identities(b)
-      laws.identities(a.minus(b))
-      prove difference.value_at(x) == some(a.minus(b))
-      prove clamped.value_at(x) == some(if b.is_less(a) == is_max { a.minus(b) } else { whole(0) })
-    }
-  }
-
-  chosen
-}
-
-// The function that follows one line up to 0, and another above it.
-fn split_at_zero(left: Line, right: Line) -> Piecewise {
-  claim every x: Rational {
-    result.value_at(x)
-      == some(if whole(0).is_less(x) { right.value_at(x) } else { left.value_at(x) })
-  }
-
-  var pieces = List<Piece>()
-  push(edit pieces, Piece { stretch: Stretch.at_most(Fraction(0)), line: left })
-  push(edit pieces, Piece { stretch: Stretch.more_than(Fraction(0)), line: right })
-  Piecewise { pieces }
+  Piecewise { pieces: choosing.extreme(@pieces, other.pieces, is_max: true) }
 }
 
 // The inputs whose values are in this stretch, as in "what can I get for at most 20?".
@@ -576,8 +512,4 @@ pub spec fn lower_of(a: Rational?, b: Rational?) -> Rational? {
 
 pub spec fn higher_of(a: Rational?, b: Rational?) -> Rational? {
   if (try a).is_less(try b) { b } else { a }
-}
-
-spec fn extreme_of(a: Rational?, b: Rational?, is_max: Bool) -> Rational? {
-  if is_max { higher_of(a, b) } else { lower_of(a, b) }
 }

@@ -3,6 +3,8 @@
 must not panic
 
 import ./estimating { rough_image }
+import ./fraction { Fraction }
+import ./laws
 import ./line { Line }
 import ./piece { Piece }
 import ./pieces { are_in_order, are_standard, clipped, first_reaching, push, value_in }
@@ -29,6 +31,15 @@ pub fn composed(outer: [Piece], inner: [Piece]) -> List<Piece> {
   }
 
   out
+}
+
+// The function that takes x to -x. Composing with it negates another's values, or its inputs.
+pub fn negation() -> [Piece; 1] {
+  claim every x: Rational { value_in(result, x) == some(x.negated()) }
+
+  pieces = [Piece { stretch: Stretch.everywhere(), line: Line.proportional(Fraction(-1)) }]
+  prove every x: Rational { value_in(pieces, x) == some(x.negated()) } by { laws.identities(x) }
+  pieces
 }
 
 // Adds the pieces that `outer` makes of one inner piece.

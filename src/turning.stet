@@ -2,24 +2,20 @@
 
 must not panic
 
-import ./composing { composed }
-import ./fraction { Fraction }
+import ./composing { composed, negation }
 import ./laws
-import ./line { Line }
 import ./piece { Piece }
 import ./pieces { are_in_order, are_standard, value_in }
 import ./questions { drops_from, reaches_by }
 import ./rational { Rational }
-import ./stretch { Stretch }
 
 // The function -f(-x).
 pub fn turned(pieces: [Piece]) -> List<Piece> {
   proved require are_in_order(pieces)
   claim are_standard(result) and is_turned(result, pieces)
 
-  negation = [Piece { stretch: Stretch.everywhere(), line: Line.proportional(Fraction(-1)) }]
-  prove every x: Rational { value_in(negation, x) == some(x.negated()) } by { laws.identities(x) }
-  composed(negation, composed(pieces, negation))
+  negating = negation()
+  composed(negating, composed(pieces, negating))
 }
 
 pub spec fn is_turned(opposite: [Piece], pieces: [Piece]) -> Bool {
