@@ -17,11 +17,12 @@ import ./src/laws
 import ./src/line
 import ./src/notation
 import ./src/piece
-import ./src/pieces { are_standard, clipped, push, standardized, value_from_piece, value_in }
+import ./src/pieces { are_standard, clipped, standardized, value_from_piece, value_in }
 import ./src/questions { drops_from, outcome_of, reaches_by }
 import ./src/rational
 import ./src/reading_back
 import ./src/stretch { are_separate, covers }
+import ./src/tiering
 import ./src/uniqueness
 
 pub type Fraction = fraction.Fraction
@@ -29,6 +30,8 @@ pub type Line = line.Line
 pub type Cut = stretch.Cut
 pub type Stretch = stretch.Stretch
 pub type Piece = piece.Piece
+pub type Tier = tiering.Tier
+pub type EmptyTier = tiering.EmptyTier
 pub type Overlap = arranging.Overlap
 pub type ParseError = piece.ParseError
 
@@ -101,19 +104,6 @@ pub fn Piecewise.new(pieces: [Piece]) -> Piecewise fails Overlap {
   Piecewise { pieces: standardized(arranging.left_to_right(pieces)) }
 }
 
-// A line that applies from a breakpoint on. `:just_below(x)` puts x in this tier, and
-// `:just_above(x)` leaves it in the one before.
-pub data Tier { from: Cut, line: Line }
-
-// The tier at this position, counting from 0, is the first that doesn't start before the next does.
-pub data EmptyTier { index: Size }
-
-pub EmptyTier is Shown {
-  fn text(self) -> Text {
-    "tier {@index}, counting from 0, ends before it holds any input"
-  }
-}
-
 // Makes a function from tiers that go from left to right. Each lasts until the next one starts, and
 // the last never ends. The function has no value before the first.
 pub fn Piecewise.of_tiers(tiers: [Tier]) -> Piecewise fails EmptyTier {
@@ -134,41 +124,7 @@ pub fn Piecewise.of_tiers(tiers: [Tier]) -> Piecewise fails EmptyTier {
     every i in 0..tiers.size { follows_tier(result.pieces, tiers, i) }
   }
 
-  var pieces = List<Piece>()
-  for index, tier in tiers {
-    invariant every i in 0..index {
-      tiers[i].from.precedes(tier_end(tiers, i)) and follows_tier(pieces, tiers, i)
-    }
-
-    invariant index == 0 or tiers[0].from.precedes(tier_end(tiers, index - 1))
-    invariant every x: Rational {
-      (value_in(pieces, x) is not none)
-        == (index > 0
-          and tiers[0].from.is_left_of(x)
-          and not tier_end(tiers, index - 1).is_left_of(x))
-    }
-
-    end = tiers.get(index + 1)?.from else :plus_infinity
-    stretch = Stretch.between(tier.from, end) else fail EmptyTier { index }
-    push(edit pieces, Piece { stretch, line: tier.line })
-  }
-
-  Piecewise { pieces }
-}
-
-pub spec fn tier_end(tiers: [Tier], index: Int) -> Cut {
-  if 0 <= index + 1 < tiers.size { tiers[index + 1].from } else { :plus_infinity }
-}
-
-// The pieces give what a tier's line does, from its start to the next tier's.
-pub spec fn follows_tier(pieces: [Piece], tiers: [Tier], index: Int) -> Bool {
-  require 0 <= index < tiers.size
-
-  every x: Rational {
-    if tiers[index].from.is_left_of(x) and not tier_end(tiers, index).is_left_of(x) {
-      value_in(pieces, x) == some(tiers[index].line.value_at(x))
-    }
-  }
+  Piecewise { pieces: tiering.pieces_of(tiers) }
 }
 
 // The same function on this stretch, with no value outside it.
@@ -512,4 +468,14 @@ pub spec fn lower_of(a: Rational?, b: Rational?) -> Rational? {
 
 pub spec fn higher_of(a: Rational?, b: Rational?) -> Rational? {
   if (try a).is_less(try b) { b } else { a }
+}
+
+// Where a tier ends, for use in claims. That's where the next one starts, if there is one.
+pub spec fn tier_end(tiers: [Tier], index: Int) -> Cut { tiering.tier_end(tiers, index) }
+
+// The pieces give what a tier's line does, from its start to the next tier's.
+pub spec fn follows_tier(pieces: [Piece], tiers: [Tier], index: Int) -> Bool {
+  require 0 <= index < tiers.size
+
+  tiering.follows_tier(pieces, tiers, index)
 }
