@@ -16,7 +16,7 @@ import ./src/inverting { is_first_repeat, is_repeated }
 import ./src/laws
 import ./src/line
 import ./src/notation
-import ./src/piece
+import ./src/piece { split_entries }
 import ./src/pieces { are_standard, clipped, standardized, value_from_piece, value_in }
 import ./src/questions { drops_from, outcome_of, reaches_by }
 import ./src/rational
@@ -365,18 +365,6 @@ pub fn Piecewise.highest_so_far(self) -> Answers {
   answers_from(answering.highest_so_far(@pieces))
 }
 
-fn answers_from(take parts: answering.Parts) -> Answers {
-  proved require parts.are_standard()
-  claim are_separate(result.unbounded)
-  claim every asked: Rational { result.outcome(asked) == parts.outcome(asked) }
-
-  Answers {
-    reached: Piecewise { pieces: take parts.reached },
-    approached: Piecewise { pieces: take parts.approached },
-    unbounded: Piecewise { pieces: take parts.unbounded }.inputs_giving(Stretch.everywhere()),
-  }
-}
-
 // Reads pieces such as "[0, 100]: 0.5 x + 4; (100, inf): 0.3 x", with a semicolon or a line break
 // between them. A square bracket owns its end of a stretch, and a round one doesn't.
 pub fn Piecewise.parse(text: Str) -> Piecewise fails ParseError | Overlap {
@@ -416,21 +404,6 @@ pub spec fn Piecewise.is_written_as(self, text: [u8]) -> Bool {
         == any entry in notation.entries(text) { notation.piece_at(entry, x) == some(y) }
     }
   }
-}
-
-fn split_entries(text: Str) -> List<Str> {
-  claim result == notation.entries(text)
-
-  parts = text.split('\n').list().flat_map(line => line.split(';').list())
-  prove parts == text.bytes.parts('\n').flat_map(line => line.parts(';'))
-  var entries = List<Str>()
-  for index, part in parts {
-    invariant entries == parts[..index].filter(entry => not notation.is_blank(entry))
-
-    if not part.is_blank() { entries.push(part) }
-  }
-
-  entries
 }
 
 // It prints on one line, as `parse` reads it.
@@ -478,4 +451,16 @@ pub spec fn follows_tier(pieces: [Piece], tiers: [Tier], index: Int) -> Bool {
   require 0 <= index < tiers.size
 
   tiering.follows_tier(pieces, tiers, index)
+}
+
+fn answers_from(take parts: answering.Parts) -> Answers {
+  proved require parts.are_standard()
+  claim are_separate(result.unbounded)
+  claim every asked: Rational { result.outcome(asked) == parts.outcome(asked) }
+
+  Answers {
+    reached: Piecewise { pieces: take parts.reached },
+    approached: Piecewise { pieces: take parts.approached },
+    unbounded: Piecewise { pieces: take parts.unbounded }.inputs_giving(Stretch.everywhere()),
+  }
 }

@@ -60,6 +60,22 @@ fn refusal(quoted: Str, wanted: Str) -> Text {
   message
 }
 
+// Splits a function's text into the texts of its pieces, and leaves out the blank ones.
+pub fn split_entries(text: Str) -> List<Str> {
+  claim result == notation.entries(text)
+
+  parts = text.split('\n').list().flat_map(line => line.split(';').list())
+  prove parts == text.bytes.parts('\n').flat_map(line => line.parts(';'))
+  var entries = List<Str>()
+  for index, part in parts {
+    invariant entries == parts[..index].filter(entry => not notation.is_blank(entry))
+
+    if not part.is_blank() { entries.push(part) }
+  }
+
+  entries
+}
+
 // Reads a stretch, a colon and a line.
 pub fn Piece.parse(text: Str) -> Piece fails ParseError {
   claim succeeds == notation.is_piece(text)
