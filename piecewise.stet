@@ -453,6 +453,9 @@ pub spec fn follows_tier(pieces: [Piece], tiers: [Tier], index: Int) -> Bool {
   tiering.follows_tier(pieces, tiers, index)
 }
 
+// `parts.unbounded` holds its stretches as pieces, whose lines mean nothing. The inputs that give
+// any value at all are just those stretches, and `inputs_giving` is proved to leave no two
+// touching.
 fn answers_from(take parts: answering.Parts) -> Answers {
   proved require parts.are_standard()
   claim are_separate(result.unbounded)

@@ -18,7 +18,9 @@ import ./rational { Rational }
 import ./stretch { Cut, Stretch }
 import ./turning { turned }
 
-// The answers so far. Only the stretches of `unbounded` matter, and not its lines.
+// The answers so far. Only the stretches of `unbounded` matter, but it keeps them as pieces, so
+// that `push`, `turned` and their proofs serve for all three parts. Every one has the flat line 0,
+// so `push` joins those that touch.
 pub data Parts {
   reached: List<Piece> = [],
   approached: List<Piece> = [],

@@ -48,6 +48,10 @@ fn shortcut(a: Nat, b: Nat) -> (Nat, Nat)? {
 
   shift = try Size.of(max(a.bit_length(), b.bit_length()) - 64)
   Steps { p, q, r, s } = try steps_for(try a.shr(shift).to_u64(), try b.shr(shift).to_u64())
+
+  // The steps take a = p c + q d and b = r c + s d to c and d. In a s - b q the multiples of d
+  // cancel, and in a r - b p those of c do. What's left is c or d, times p s - q r or its opposite.
+  // That's 1 or -1, so only the sign is unknown, and a distance drops it.
   (c, d) = (distance(a, s, b, q), distance(a, r, b, p))
   proof lowest_terms.keeps_divisor(a.value(), b.value(), c.value(), d.value(), p, q, r, s)
   if d.compare(b) < 0 { (c, d) } else { none }

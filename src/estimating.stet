@@ -52,6 +52,9 @@ fn RoughLine.at(self, x: Fraction) -> Bounds {
 
   input = x.floor_times(scale)
   middle = @slope.mul(input).add(@intercept.mul_int(scale))
+
+  // The slope, the input and the intercept are each off by at most 1. That puts the product off by
+  // at most |slope| + |input| + 1, and the intercept's term off by at most the scale.
   error = @slope.abs().add(input.abs()).add_int(scale + 1)
   proof rounding.line(x.value(), @slope.value(), input.value(), @intercept.value(), scale)
   Bounds { low: middle.sub(error), high: middle.add(error) }
