@@ -4,8 +4,7 @@
 must not panic
 
 import big { Nat }
-import ./lowest_terms
-import ./rational { gcd }
+import ./rational { bezout, gcd, gcd_divides }
 
 // This is Euclid's algorithm, which takes a pass over both numbers for every bit or two. While
 // they're long, Lehmer's shortcut does about 30 bits at a time.
@@ -53,7 +52,7 @@ fn shortcut(a: Nat, b: Nat) -> (Nat, Nat)? {
   // cancel, and in a r - b p those of c do. What's left is c or d, times p s - q r or its opposite.
   // That's 1 or -1, so only the sign is unknown, and a distance drops it.
   (c, d) = (distance(a, s, b, q), distance(a, r, b, p))
-  proof lowest_terms.keeps_divisor(a.value(), b.value(), c.value(), d.value(), p, q, r, s)
+  proof keeps_divisor(a.value(), b.value(), c.value(), d.value(), p, q, r, s)
   if d.compare(b) < 0 { (c, d) } else { none }
 }
 
@@ -86,4 +85,31 @@ fn distance(a: Nat, m: u64, b: Nat, n: u64) -> Nat {
   claim result.value() == max(a.value() * m - b.value() * n, b.value() * n - a.value() * m)
 
   a.mul(Nat.from_u64(m)).to_integer().sub(b.mul(Nat.from_u64(n)).to_integer()).magnitude
+}
+
+// Steps that can be undone in whole numbers keep the greatest common divisor.
+proof fn keeps_divisor(a: Int, b: Int, c: Int, d: Int, p: Int, q: Int, r: Int, s: Int) {
+  require a >= 0, b >= 0, p * s - q * r == 1 or p * s - q * r == -1
+  require c == max(a * s - b * q, b * q - a * s), d == max(a * r - b * p, b * p - a * r)
+  claim gcd(c, d) == gcd(a, b)
+
+  (i, j, k) =
+    (if a * s < b * q { -1 } else { 1 }, if b * p < a * r { -1 } else { 1 }, p * s - q * r)
+  prove c == i * s * a + -i * q * b and d == -j * r * a + j * p * b
+  prove a == k * i * p * c + k * j * q * d and b == k * i * r * c + k * j * s * d
+  divides_multiples(a, b, c, d, i * s, -i * q, -j * r, j * p)
+  divides_multiples(c, d, a, b, k * i * p, k * j * q, k * i * r, k * j * s)
+}
+
+// Whatever divides a and b divides each sum of their multiples, and so the divisor of two such.
+proof fn divides_multiples(a: Int, b: Int, c: Int, d: Int, p: Int, q: Int, r: Int, s: Int) {
+  require a >= 0, b >= 0, c >= 0, d >= 0, c == p * a + q * b, d == r * a + s * b
+  claim gcd(c, d) == 0 or gcd(a, b) <= gcd(c, d)
+
+  if a > 0 or b > 0 {
+    common = gcd(a, b)
+    gcd_divides(a, b)
+    (u, v) = bezout(c, d)
+    prove gcd(c, d) == common * ((u * p + v * r) * (a / common) + (u * q + v * s) * (b / common))
+  }
 }

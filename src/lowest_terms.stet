@@ -1,20 +1,7 @@
 // The proof that sums and products of fractions are in lowest terms once the factors that they
 // could share have been canceled. Nothing here is ever compiled.
 
-import ./rational { Rational, gcd, gcd_divides, is_lowest, of, of_equal }
-
-// Whole numbers u and v such that u a + v b is the greatest common divisor (Bézout's identity).
-spec fn bezout(a: Int, b: Int) -> (Int, Int) {
-  opaque
-
-  require a >= 0, b >= 0
-  decreases b
-  claim result.0 * a + result.1 * b == gcd(a, b)
-
-  if b == 0 { return (1, 0) }
-  (u, v) = bezout(b, a % b)
-  (v, u - a / b * v)
-}
+import ./rational { Rational, bezout, gcd, gcd_divides, is_lowest, of, of_equal }
 
 // A fraction is in lowest terms exactly when some multiples of its two parts add up to 1.
 spec fn making_one(top: Int, bottom: Int) -> (Int, Int) {
@@ -61,33 +48,6 @@ proof fn of_two_tops(first: Int, second: Int, bottom: Int) {
   (u, v) = making_one(first, bottom)
   (s, t) = making_one(second, bottom)
   makes_one(first * second, bottom, u * s, v + u * first * t)
-}
-
-// Whatever divides a and b divides each sum of their multiples, and so the divisor of two such.
-proof fn divides_multiples(a: Int, b: Int, c: Int, d: Int, p: Int, q: Int, r: Int, s: Int) {
-  require a >= 0, b >= 0, c >= 0, d >= 0, c == p * a + q * b, d == r * a + s * b
-  claim gcd(c, d) == 0 or gcd(a, b) <= gcd(c, d)
-
-  if a > 0 or b > 0 {
-    common = gcd(a, b)
-    gcd_divides(a, b)
-    (u, v) = bezout(c, d)
-    prove gcd(c, d) == common * ((u * p + v * r) * (a / common) + (u * q + v * s) * (b / common))
-  }
-}
-
-// Steps that can be undone in whole numbers keep the greatest common divisor.
-pub proof fn keeps_divisor(a: Int, b: Int, c: Int, d: Int, p: Int, q: Int, r: Int, s: Int) {
-  require a >= 0, b >= 0, p * s - q * r == 1 or p * s - q * r == -1
-  require c == max(a * s - b * q, b * q - a * s), d == max(a * r - b * p, b * p - a * r)
-  claim gcd(c, d) == gcd(a, b)
-
-  (i, j, k) =
-    (if a * s < b * q { -1 } else { 1 }, if b * p < a * r { -1 } else { 1 }, p * s - q * r)
-  prove c == i * s * a + -i * q * b and d == -j * r * a + j * p * b
-  prove a == k * i * p * c + k * j * q * d and b == k * i * r * c + k * j * s * d
-  divides_multiples(a, b, c, d, i * s, -i * q, -j * r, j * p)
-  divides_multiples(c, d, a, b, k * i * p, k * j * q, k * i * r, k * j * s)
 }
 
 // The factor that reducing top / bottom takes out of both.

@@ -17,6 +17,19 @@ pub spec fn gcd(a: Int, b: Int) -> Int {
   if b == 0 { a } else { gcd(b, a % b) }
 }
 
+// Whole numbers u and v such that u a + v b is the greatest common divisor (Bézout's identity).
+pub spec fn bezout(a: Int, b: Int) -> (Int, Int) {
+  opaque
+
+  require a >= 0, b >= 0
+  decreases b
+  claim result.0 * a + result.1 * b == gcd(a, b)
+
+  if b == 0 { return (1, 0) }
+  (u, v) = bezout(b, a % b)
+  (v, u - a / b * v)
+}
+
 // The number top / bottom.
 pub spec fn of(top: Int, bottom: Int) -> Rational {
   opaque
