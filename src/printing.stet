@@ -1,4 +1,4 @@
-// Writes out the numbers that aren't whole.
+// Writes the decimals that end. src/fraction.stet writes whole numbers and all other fractions.
 
 must not panic
 

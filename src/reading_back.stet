@@ -69,7 +69,7 @@ pub spec fn is_trimmed(text: [u8]) -> Bool {
   text.size > 0 and '!' <= text[0] <= '~' and '!' <= text[text.size - 1] <= '~'
 }
 
-pub proof fn trimming(text: [u8]) {
+proof fn trimming(text: [u8]) {
   require is_trimmed(text)
   claim text.trim() == text
   claim (" " + text).trim() == text
@@ -105,7 +105,7 @@ pub proof fn interval_reads_back(
 }
 
 // The text is one term, which gives this value for x whether or not a space follows it.
-pub spec fn is_term(text: [u8], x: Rational, value: Rational) -> Bool {
+spec fn is_term(text: [u8], x: Rational, value: Rational) -> Bool {
   is_trimmed(text)
     and (every i in 1..text.size { text[i] is not '+' | '-' })
     and term_at(text, x) == some(value)
@@ -132,7 +132,7 @@ pub proof fn sign_and_size(n: Rational) {
     == if n.top < 0 { "-" + number_text(size_of(n)) } else { number_text(size_of(n)) }
 }
 
-pub proof fn constant_reads_back(n: Rational, x: Rational) {
+proof fn constant_reads_back(n: Rational, x: Rational) {
   claim is_term(number_text(n), x, n)
 
   sign_and_size(n)
@@ -151,7 +151,7 @@ pub spec fn multiple_text(slope: Rational) -> [u8] {
   }
 }
 
-pub proof fn multiple_reads_back(slope: Rational, x: Rational) {
+proof fn multiple_reads_back(slope: Rational, x: Rational) {
   claim is_term(multiple_text(slope), x, slope.times(x))
 
   size = size_of(slope)
@@ -167,12 +167,12 @@ pub proof fn multiple_reads_back(slope: Rational, x: Rational) {
   laws.identities(size.times(x))
 }
 
-pub proof fn one_term_reads_back(term: [u8], x: Rational, value: Rational) {
+proof fn one_term_reads_back(term: [u8], x: Rational, value: Rational) {
   require is_term(term, x, value)
   claim formula_at(term, x) == some(value)
 }
 
-pub proof fn two_terms_read_back(
+proof fn two_terms_read_back(
   text: [u8],
   first: [u8],
   x: Rational,

@@ -8,7 +8,7 @@ pub type Question = least_to_reach | most_within | lowest_from_here_on | highest
 
 type Outcome = reached(Fraction) | approached(Fraction) | unbounded | nothing
 
-pub fn Question.put_to(self, function: Piecewise) -> Answers {
+fn Question.put_to(self, function: Piecewise) -> Answers {
   match self {
     :least_to_reach => function.least_to_reach()
     :most_within => function.most_within()
