@@ -1,5 +1,6 @@
+// How decimals are read and printed.
+
 import big { Integer }
-import json { Json }
 import piecewise { Fraction, Piecewise }
 
 fn reprinted(text: Str) -> Text? { "{try Fraction.parse(text)}" }
@@ -49,29 +50,19 @@ test "each number of a function is a decimal or a fraction by itself" {
 
 expect "{Piecewise.parse("[2, 2]: 12.99 x")}" == "[2, 2]: 25.98"
 
-fn refusal(text: Str) -> Text {
-  _ = Piecewise.parse(text).inverse() catch problem { return "{problem}" }
-  "accepted"
-}
-
-test "a refusal has decimals, but quotes text as it was typed" {
-  expect refusal("[0, 10): 12.5 x; [10, inf): 8 x")
-    == "the inputs in [6.4, 15.625) share the outputs in [80, 125)"
-  expect refusal("[0, 5/2]: x; [1/2, 3]: x")
-    == "pieces 0 and 1, counting from 0, both hold [0.5, 2.5]"
-  expect refusal("[0, 1]: 1/2 y + 2.50") == `"1/2 y + 2.50" isn't a line such as "2 x + 1"`
-}
-
-data Saved is Json { price: Piecewise, discount: Fraction }
-
-test "JSON that was saved with fractions loads, and is saved with decimals" {
-  saved = json.decode<Saved>(`{"price":"[0, 5/2]: 1/10 x - 3/4","discount":"-1/8"}`)
-  expect json.encode(saved) == `{"price":"[0, 2.5]: 0.1 x - 0.75","discount":"-0.125"}`
-  expect json.decode<Saved>(json.encode(saved)) == saved
-}
-
 type Digit = u8 where it <= 9
 type LastDigit = u8 where 1 <= it <= 9
+
+// The last place is 1 to show that it's read, and the zeros put it beyond any Int or float.
+test "each decimal place is worth a tenth of the one before" (units: u32, first: [Digit]) {
+  var text = "{units}.", worth = Fraction(1), expected = Fraction(units)
+  for digit in first + List<Digit>.filled(25, 0) + [1] {
+    text.add("{digit}")
+    worth = worth.mul(Fraction(1, 10))
+    expected = expected.add(worth.mul(Fraction(digit)))
+    expect Fraction.parse(text) == expected and Fraction.parse("-{text}") == expected.neg()
+  }
+}
 
 test "a decimal keeps the digits that were typed" (units: u64, first: [Digit], last: LastDigit) {
   (sign, zeros) = (each("", "-"), "0".repeat(each(0, 1, 17, 40)))

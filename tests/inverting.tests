@@ -18,6 +18,7 @@ test inverse_or_refusal {
   // The whole flat stretch is named, though its first input belongs to the piece before it.
   "[0, 1]: x; (1, 2]: 1; (2, 3]: x"     => "the inputs in [1, 2] share the output 1"
   "[0, 10): 3 x; [10, inf): 2 x"        => "the inputs in [20/3, 15) share the outputs in [20, 30)"
+  "[0, 10): 12.5 x; [10, inf): 8 x"     => "the inputs in [6.4, 15.625) share the outputs in [80, 125)"
   "[0, 1]: x; (1, 2]: 2 - x"            => "the inputs in [0, 1) and (1, 2] share the outputs in [0, 1)"
   "[0, 1]: x; [5, 6]: x - 4"            => "the inputs in [1, 1] and [5, 5] share the output 1"
   // The pieces that clash needn't be neighbors.
