@@ -1,14 +1,11 @@
+import /tests/long_numbers { power }
+
 // A fraction of about 400 bits. It's near a whole number, times a power of 2.
 type Long { whole: i8, exponent: i8 }
 
 fn Long.fraction(self) -> Fraction {
-  sliver = Fraction.of(Integer.from_int(2).pow(400), Integer.from_int(3).pow(255)) else never
-  Fraction(@whole).add(sliver).mul(power_of_two(@exponent))
-}
-
-fn power_of_two(exponent: Int) -> Fraction {
-  one = Integer.from_int(1)
-  Fraction.of(one.shl(max(exponent, 0)), one.shl(max(-exponent, 0))) else never
+  sliver = power(2, 400).mul(power(3, -255))
+  Fraction(@whole).add(sliver).mul(power(2, @exponent))
 }
 
 test "long lines meet only if there's no gap at all" (
@@ -17,7 +14,7 @@ test "long lines meet only if there's no gap at all" (
   at: Long,
   y: Long,
 ) {
-  (x, gap) = (at.fraction(), Fraction(each(-1, 0, 1)).mul(power_of_two(each(0, -62, -500))))
+  (x, gap) = (at.fraction(), Fraction(each(-1, 0, 1)).mul(power(2, each(0, -62, -500))))
   a = Line.through(x, y.fraction(), first.fraction())
   b = Line.through(x, y.fraction().add(gap), second.fraction())
   expect meet_at(a, b, x) == (gap == Fraction(0))

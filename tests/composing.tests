@@ -1,4 +1,5 @@
 import piecewise { Fraction, Piecewise }
+import ./long_numbers { day_by_day, power }
 import ./sketches { Sketch, probes_for }
 
 // What a step at 0, which the right side owns, makes of this function.
@@ -37,13 +38,8 @@ test "how compositions are grouped doesn't change their pieces" (a: Sketch, b: S
 }
 
 test "a long chain of compositions outgrows 64 bits and stays exact" {
-  growth = Piecewise.parse("(-inf, 1): x; [1, inf): 1.07 x")
-  var total = copy growth, expected = Fraction(107, 100)
-  for _ in 1..60 {
-    total = growth.compose(total)
-    expected = expected.mul(Fraction(107, 100))
-  }
-
+  total = day_by_day(Piecewise.parse("(-inf, 1): x; [1, inf): 1.07 x"), 60)
+  expected = power(107, 60).mul(power(100, -60))
   expect total.pieces.size == 2 and total.at(Fraction(1)) == expected
   expect expected.denominator().to_int() is none
 }

@@ -1,12 +1,7 @@
 // Functions that are fed into themselves day after day, which gives them long numbers.
 
 import piecewise { Fraction, Piecewise, Stretch }
-
-fn day_by_day(day: Piecewise, days: Size) -> Piecewise {
-  var total = copy day
-  for _ in 1..days { total = day.compose(total) }
-  total
-}
+import ./long_numbers { day_by_day }
 
 // Interest and the fee cancel out for a balance of 20000/3, so no bounds can settle what happens
 // there.

@@ -1,12 +1,7 @@
 // `to_float` relies on a function of `big` that has no claims, so these tests are its only check.
 
-import big { Integer }
 import piecewise { Fraction, Piecewise }
-
-fn power(base: Int, exponent: Int) -> Fraction {
-  (one, size) = (Integer.from_int(1), Integer.from_int(base).pow(exponent.abs()))
-  (if exponent < 0 { Fraction.of(one, size) } else { Fraction.of(size, one) }) else never
-}
+import ./long_numbers { day_by_day, power }
 
 // The exact value of the positive float with these bits. Infinity's stand for 2^1024.
 fn value_of_bits(bits: Int) -> Fraction {
@@ -64,9 +59,7 @@ test "a tie goes to the even float, and the least bit more breaks it" {
 expect Fraction((1 << 53) + 1, 3).to_float() == 3002399751580331.0
 
 test "a long chain of compositions can still be drawn" {
-  growth = Piecewise.parse("[0, inf): 1.07 x")
-  var total = copy growth
-  for _ in 1..200 { total = growth.compose(total) }
+  total = day_by_day(Piecewise.parse("[0, inf): 1.07 x"), 200)
 
   // Python gives this for 107**200 / 100**200.
   expect total.at(Fraction(1))?.to_float() == 752931.6216544755

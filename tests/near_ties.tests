@@ -1,20 +1,18 @@
 // Long lines are compared by short bounds where that's enough. Sketches often tie, so these give
 // them long numbers, and nudge them by less than the bounds can see, or by a little more.
 
-import big { Integer }
 import piecewise { Fraction, Line, Piecewise }
+import ./long_numbers { power }
 import ./sketches { Sketch, probes_for }
 
 // The nudge is `direction` / 2^bits.
 type Nudge { direction: Int, bits: u8 } where -1 <= direction <= 1
 
-fn Nudge.size(self) -> Fraction {
-  Fraction.of(Integer.from_int(@direction), Integer.from_int(2).pow(@bits)) else never
-}
+fn Nudge.size(self) -> Fraction { Fraction(@direction).mul(power(2, -Int(@bits))) }
 
 // A line with numbers of about 400 bits, which gives a sketch long lines and long breakpoints.
 fn warp(falls: Bool) -> Line {
-  long = Fraction.of(Integer.from_int(2).pow(404), Integer.from_int(3).pow(255)) else never
+  long = power(2, 404).mul(power(3, -255))
   Line { slope: if falls { long.neg() } else { long }, intercept: long.add(Fraction(1, 7)) }
 }
 

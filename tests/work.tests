@@ -2,16 +2,15 @@
 // chains do that once for each step, so any more would make them take the cube of their length.
 // Each step of `big` allocates its answer, so bytes measure that work without a clock.
 
-import big { Integer, Nat }
+import big { Nat }
 import piecewise { Fraction, Line, Piecewise, Stretch, Tier }
 import random
 import sim
+import ./long_numbers { power }
 import ./sketches { Height, Slope }
 
 // A fraction whose numerator and denominator each have about this many bytes.
-fn long_fraction(bytes: Size) -> Fraction {
-  Fraction.of(Integer.from_int(251).pow(bytes), Integer.from_int(210).pow(bytes)) else never
-}
+fn long_fraction(bytes: Size) -> Fraction { power(251, bytes).mul(power(210, -bytes)) }
 
 // Ten times the digits should take ten times the work. Their square would take a hundred.
 fn expect_linear(work: fn(Fraction)) { expect_linear_on(number => number, work) }
@@ -149,7 +148,7 @@ test "putting two long numbers in lowest terms takes far fewer passes than they 
 
 // Bounds on a line this steep take in every step, though each inner piece only reaches two.
 test "composing takes work in proportion to the pieces, however wide the bounds are" {
-  slope = Fraction.of(Integer.from_int(2).pow(300), Integer.from_int(3)) else never
+  slope = power(2, 300).mul(Fraction(1, 3))
   steep = Piecewise.straight(Line.proportional(slope))
   [few, many] = [30, 300].map(size => {
     stairs = Piecewise.of_tiers(List.filled_by(size, i => Tier {
