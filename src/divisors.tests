@@ -13,7 +13,7 @@ test "numbers of any length give the divisor that big does" (a: [u64], b: [u64],
 }
 
 // Neighbors in this series take the most steps for their length.
-test "so do Fibonacci numbers" {
+test "Fibonacci numbers give the divisor that big does" {
   var a = Nat.zero(), b = Nat.from_u64(each(1, 6))
   for _ in 0..400 {
     expect_as_in_big(a, b)

@@ -1,4 +1,4 @@
-// Puts short bounds on what a long line gives.
+// Puts short bounds on what a long line gives. A line is long if its numbers have many digits.
 //
 // The exact value has to be put in lowest terms, which takes the square of its digits. Bounds take
 // one pass over them, and are nearly always enough to tell two values apart.

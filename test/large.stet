@@ -149,13 +149,15 @@ fn day_by_day(day: Piecewise, days: Size) -> Piecewise {
   total
 }
 
-fn try_long_numbers() {
-  // This is 26 KB of text.
+// A long number, with 6,000 short terms to add to it. This is 26 KB of text.
+fn try_many_terms() {
   long = "0.{Integer.from_int(3).pow(30_000)}"
   text = "[0, 1]: {long}" + "+1".repeat(6000)
-  sum = timed("parse a long formula", () => Piecewise.parse(text))
-  if sum != Piecewise.parse("[0, 1]: {long} + 6000") { panic("wrong sum of a long formula") }
+  sum = timed("parse a formula of many terms", () => Piecewise.parse(text))
+  if sum != Piecewise.parse("[0, 1]: {long} + 6000") { panic("wrong sum of many terms") }
+}
 
+fn try_daily_interest() {
   // Each day adds interest and takes a fee, which cancel out for a balance of 10,000.
   day = Piecewise.parse("(-inf, inf): 1.0003 x - 3")
   decade = timed("compose ten years of days", () => day_by_day(day, 3650))
@@ -251,7 +253,8 @@ fn main() {
   try_questions()
   try_filling()
   try_prices()
-  try_long_numbers()
+  try_many_terms()
+  try_daily_interest()
   try_supply_curves()
   try_tiered_rate()
   try_balance_and_tiers()

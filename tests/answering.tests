@@ -77,6 +77,6 @@ test "the most within the lowest price says how much to order, though there's no
   expect price.inverse() fails refusal and "{refusal.outputs}" == "[80, 120)"
 }
 
-test "each number gets the outcome that a search finds" (sketch: Sketch) {
+test "each question gives each number the outcome that a search finds" (sketch: Sketch) {
   for question in Question.all { question.expect_as_searched(sketch.pieces()) }
 }

@@ -20,7 +20,7 @@ test compared {
   "[0, 1): 0", "[1, 2]: 5"                        => " |  | "
 }
 
-test "each input is in the one list that fits its values" (a: Sketch, b: Sketch) {
+test "a comparison puts each input in the one list that fits its values" (a: Sketch, b: Sketch) {
   (found, f, g) = (a.function().compare(b.function()), a.model(), b.model())
   for x in probes(found.lower + found.equal + found.higher) {
     order = if (f.at(x), g.at(x)) is (some(y), some(z)) { some(y.compare(z)) } else { none }

@@ -37,7 +37,7 @@ test "how compositions are grouped doesn't change their pieces" (a: Sketch, b: S
   expect f.compose(g).compose(h).pieces == f.compose(g.compose(h)).pieces
 }
 
-test "a long chain of compositions outgrows 64 bits and stays exact" {
+test "a chain of 60 compositions outgrows 64 bits and stays exact" {
   total = day_by_day(Piecewise.parse("(-inf, 1): x; [1, inf): 1.07 x"), 60)
   expected = power(107, 60).mul(power(100, -60))
   expect total.pieces.size == 2 and total.at(Fraction(1)) == expected

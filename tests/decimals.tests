@@ -35,7 +35,7 @@ test "fractions that were typed print as decimals" {
     == "(0, 2.5]: 5; (2.5, inf): -0.5 x - 0.75"
 }
 
-test "so do numbers that were worked out" {
+test "numbers that were worked out print as decimals" {
   commission = Piecewise.parse("[0, 100): 0.05 x; [100, inf): 0.05 x + 25")
   expect "{commission.compose(Piecewise.parse("[0, inf): 7 x + 30"))}"
     == "[0, 10): 0.35 x + 1.5; [10, inf): 0.35 x + 26.5"
@@ -73,7 +73,7 @@ test "a decimal keeps the digits that were typed" (units: u64, first: [Digit], l
   }
 }
 
-test "however many there are" {
+test "a decimal keeps thousands of digits on each side of its point" {
   text = "-" + "1234567890".repeat(600) + "." + "0987654321".repeat(600)
   expect reprinted(text) == text
 }
@@ -98,7 +98,7 @@ test "any fraction prints as long division gives it" (top: Int, bottom: Int) {
 }
 
 // These lie on both sides of 18 places and of 64 bits, where printing changes its method.
-test "so does one whose denominator is mostly twos and fives" {
+test "a fraction over mostly twos and fives prints as long division gives it" {
   (twos, other) = (each(0..=66), each(1, 3))
   word = Integer.from_int(1).shl(64)
   for fives in [0, 1, 7, 8, 17, 18, 19, 27, 28] {

@@ -58,7 +58,7 @@ test "a tie goes to the even float, and the least bit more breaks it" {
 // Dividing one float by another would give 3002399751580330.5.
 expect Fraction((1 << 53) + 1, 3).to_float() == 3002399751580331.0
 
-test "a long chain of compositions can still be drawn" {
+test "a chain of 200 compositions still gives the nearest float" {
   total = day_by_day(Piecewise.parse("[0, inf): 1.07 x"), 200)
 
   // Python gives this for 107**200 / 100**200.

@@ -25,7 +25,7 @@ test "long numbers give the pieces that short ones do" (a: Sketch, b: Sketch, fa
   expect long_f.filled_from(long_g) == f.filled_from(g).compose(line)
 }
 
-test "a long function that just misses a tie is seen to miss it" (
+test "a function with long numbers that just misses a tie is seen to miss it" (
   a: Sketch,
   b: Sketch,
   nudge: Nudge,

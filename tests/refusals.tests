@@ -78,7 +78,7 @@ test "a refusal ends with the first character beyond ASCII that it quotes" (
     and digits == digits.trim_start_chars("0").pad_start(4, '0')
 }
 
-test "only what's quoted counts" {
+test "a refusal names a character beyond ASCII only if it's in the quote" {
   expect refusal("[1, 0]: é; ü")
     == `"[1, 0]" isn't a stretch that holds some numbers, such as "[0, 5)"`
   expect refusal("[0, 5]: 💶 é") == `"💶 é" isn't a line such as "2 x + 1" (it holds U+1F4B6)`

@@ -93,7 +93,7 @@ fn outcome_in(answers: Answers, asked: Fraction) -> Outcome {
 }
 
 // Asks about each end of the pieces, of their values and of the answers. A search is slow, so
-// `one_in` can thin out those numbers for a long function.
+// `one_in` can thin out those numbers for a function of many pieces.
 pub fn Question.expect_as_searched(self, pieces: [Piece], one_in: Size = 1) {
   answers = @put_to(Piecewise(pieces))
   stretches = (answers.reached.pieces + answers.approached.pieces).map(piece => piece.stretch)

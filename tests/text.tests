@@ -10,7 +10,7 @@ test "a number is whole, a fraction or an exact decimal" {
 
 expect "{Piecewise.parse("[0, 1000.001): 0.075 x + 0.0001")}" == "[0, 1000.001): 0.075 x + 0.0001"
 
-test "anything else isn't a number" {
+test "text that isn't a whole number, a fraction or a decimal isn't read as a number" {
   text = each("", "-", ".", "1/0", "1/", "1/-2", "1.5/2", "1.2.3", "--1", "+-1", "1e3", "1 2", "½")
   expect Fraction.parse(text) is none
 }

@@ -30,7 +30,10 @@ test "arithmetic on a long fraction and a short one takes linear work" (top: Int
   })
 }
 
-test "so does combining functions, if only one of their numbers is long" (slope: i8, height: i8) {
+test "combining functions takes linear work, if only one of their numbers is long" (
+  slope: i8,
+  height: i8,
+) {
   short = Piecewise.straight(Line { slope: Fraction(slope, 6), intercept: Fraction(height, 35) })
   is_slope_long = each(false, true)
   expect_linear(number => {
@@ -43,7 +46,10 @@ test "so does combining functions, if only one of their numbers is long" (slope:
 }
 
 // This is each step of a chain such as compound interest.
-test "so does composing a long line that crosses no breakpoint" (slope: i8, height: i8) {
+test "composing a line with long numbers takes linear work, if it crosses no breakpoint" (
+  slope: i8,
+  height: i8,
+) {
   short = Line { slope: Fraction(slope, 6), intercept: Fraction(height, 35) }
   outer = Piecewise.straight(short).within(Stretch.at_least(Fraction(0)))
   direction = each(-1, 0, 1)
@@ -79,7 +85,7 @@ fn long_tiered(steps: [Step; 5], number: Fraction) -> Piecewise {
   tiered(steps, Fraction(1, 3)).add(Piecewise.straight(line))
 }
 
-test "adding a short function to a long one takes linear work, at corners and at jumps" (
+test "adding functions takes linear work at corners and jumps, if only one has long numbers" (
   a: [Step; 5],
   b: [Step; 5],
 ) {
@@ -93,8 +99,9 @@ test "adding a short function to a long one takes linear work, at corners and at
   )
 }
 
-// The long function is far above the short one, so none of these answers has a new number in it.
-test "comparing a long function with a short one takes linear work, if they don't cross" (
+// The function with long numbers is far above the other, so none of these answers has a new number
+// in it.
+test "comparing functions that don't cross takes linear work, if only one has long numbers" (
   a: [Step; 5],
   b: [Step; 5],
 ) {
@@ -111,8 +118,8 @@ test "comparing a long function with a short one takes linear work, if they don'
   )
 }
 
-// Its breakpoints are long too, as they are after many days of a tiered rate.
-test "so does feeding a long function into a short one, if it crosses no breakpoint" (
+// The inner function's breakpoints are long too, as they are after many days of a tiered rate.
+test "feeding in a function with long numbers takes linear work, if it crosses no breakpoint" (
   a: [Step; 5],
   b: [Step; 5],
   falls: Bool,

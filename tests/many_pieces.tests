@@ -48,7 +48,7 @@ fn model_at(pieces: [Piece], x: Fraction) -> Fraction? {
   line.slope.mul(x).add(line.intercept)
 }
 
-test "long functions combine as their values do" (seed: u64) {
+test "functions of many pieces combine as their values do" (seed: u64) {
   var rng = random.new(seed)
   (first, second) = (described(edit rng, rises: false), described(edit rng, rises: false))
   (f, g) = (Piecewise(first), Piecewise(second))
@@ -68,7 +68,7 @@ test "long functions combine as their values do" (seed: u64) {
   }
 }
 
-test "a long function is inverted, until one more input repeats an output" (seed: u64) {
+test "a function of many pieces is inverted, until one more input repeats an output" (seed: u64) {
   var rng = random.new(seed)
   pieces = described(edit rng, rises: true)
   function = Piecewise(pieces)
@@ -84,7 +84,7 @@ test "a long function is inverted, until one more input repeats an output" (seed
     and refusal.inputs == [Stretch.point(x), lone]
 }
 
-test "a long function's answers are those that a search finds" (
+test "a function of many pieces gets the answers that a search finds" (
   seed: u64,
   rises: Bool,
   question: Question,
