@@ -19,7 +19,6 @@ pub fn sum(first: [Piece], second: [Piece]) -> List<Piece> {
 
   var out = List<Piece>()
   for index, piece in first {
-    invariant are_standard(out)
     invariant every x: Rational {
       value_in(out, x) == added(value_in(first[..index], x), value_in(second, x))
     }

@@ -152,7 +152,6 @@ proof fn no_longer_places(short: [u8], long: [u8], top: Int, bottom: Int) {
 
   extra = long.size - short.size
   big.exponents_add(10, short.size, extra)
-  prove digits_value(long) * bottom == digits_value(short) * power(10, extra) * bottom
 
   // Any extra places would be zeros, so there are none.
   prove digits_value(long) == digits_value(short) * power(10, extra)

@@ -138,7 +138,6 @@ fn cut_beyond(line: Line, rough: RoughLine, end: Cut, is_above: Bool) -> Cut {
   x = end.number() else return if is_above { :plus_infinity } else { :minus_infinity }
   bounds = rough.at(x)
   spec y = line.value_at(x.value())
-  prove bounds.hold(y)
   proof rounding.in_order(y, bounds.low.value(), bounds.high.value(), scale * scale)
   if is_above { :just_above(unscaled(bounds.high)) } else { :just_below(unscaled(bounds.low)) }
 }

@@ -64,13 +64,10 @@ pub spec fn canceled(top: Int, bottom: Int) -> Int {
   gcd(max(top, -top), bottom)
 }
 
+// A fraction's two parts still share no factor once they're swapped.
 pub proof fn reciprocal(x: Rational) {
   require x.top != 0
   claim if x.top < 0 { is_lowest(-x.bottom, -x.top) } else { is_lowest(x.bottom, x.top) }
-
-  // The same two multiples still add up to 1.
-  (u, v) = making_one(x.top, x.bottom)
-  if x.top < 0 { makes_one(-x.bottom, -x.top, -v, -u) } else { makes_one(x.bottom, x.top, v, u) }
 }
 
 pub proof fn product(x: Rational, y: Rational, first: Rational, second: Rational) {
@@ -119,7 +116,6 @@ pub proof fn sum(x: Rational, y: Rational, b: Int, d: Int, part: Rational) {
   // Dividing by `common` shows that b and d share no factor.
   prove u * b + v * d == 1
   makes_one(b, d, u, v)
-  makes_one(d, b, v, u)
 
   // Nothing cancels with b.
   k = canceled(x.top * d + y.top * b, common)

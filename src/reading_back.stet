@@ -215,6 +215,8 @@ pub proof fn formula_reads_back(slope: Rational, intercept: Rational, x: Rationa
   if slope.top == 0 {
     laws.identities(x)
     laws.identities(intercept)
+
+    // The prover can do without this, but then it needs a longer search.
     constant_reads_back(intercept, x)
     one_term_reads_back(number_text(intercept), x, intercept)
   } else if intercept.top == 0 {

@@ -36,10 +36,9 @@ proof fn product(x: Rational, y: Rational, m: Int, n: Int, scale: Int) {
   // What rounding took off x and y, in units of their denominators.
   (u, v) = (x.top * scale - m * x.bottom, y.top * scale - n * y.bottom)
 
-  // The product is off by m v, n u and u v, in the same units.
+  // The product is off by m v, n u and u v, in the same units. The last needs no help.
   sizes_multiply(m * x.bottom, v, max(m, -m) * x.bottom, y.bottom)
   sizes_multiply(n * y.bottom, u, max(n, -n) * y.bottom, x.bottom)
-  sizes_multiply(u, v, x.bottom, y.bottom)
   of_between(x.top * y.top, x.bottom * y.bottom, m * n - error, m * n + error, scale * scale)
 }
 
